@@ -1,0 +1,86 @@
+// The recent gaps between one peer's heartbeats, and what they say about the next gap.
+import ./units { Millis, PositiveMillis }
+
+pub type GapCount = Int where 1 <= it <= 1_000_000
+
+// The mean and the standard deviation of the gaps in milliseconds, both rounded down.
+pub data Estimate { mean: Size, deviation: Size }
+
+// What to assume of a peer with little history. Until `count` gaps are known, each missing one is
+// taken to have a mean and a deviation of one `interval`, as if heartbeats came at random. So a new
+// peer gets plenty of patience, and each real gap replaces some of the guess.
+pub data Prior { interval: PositiveMillis, count: GapCount }
+
+pub type Window {
+  pub readonly capacity: GapCount,
+  pub readonly gaps: Deque<Millis> = Deque(),
+  total: Int = 0,
+  total_of_squares: i128 = 0,
+}
+  claim @gaps.size <= @capacity
+  claim @total == @gaps.items().sum()
+  claim @total_of_squares == sum_of_squares(@gaps.items())
+
+pub spec fn sum_of_squares(gaps: [Millis]) -> Int { gaps.sum(gap => gap * gap) }
+
+pub spec fn variance_of(gaps: [Millis]) -> Int {
+  if gaps.size == 0 { return 0 }
+  (gaps.size * sum_of_squares(gaps) - gaps.sum() * gaps.sum()) / (gaps.size * gaps.size)
+}
+
+pub spec fn is_square_root(root: Int, n: Int) -> Bool { root * root <= n < (root + 1) * (root + 1) }
+
+pub fn Window.new(capacity: GapCount) -> Window {
+  claim result.capacity == capacity and result.gaps.size == 0
+
+  Window { capacity }
+}
+
+// Adds a gap, and drops the oldest one if the window is full.
+pub fn Window.add(edit self, gap: Millis) {
+  spec before = old @gaps.items()
+  claim @capacity == old @capacity
+  claim @gaps.items() == if before.size < @capacity { before + [gap] } else { before[1..] + [gap] }
+
+  if @gaps.size == @capacity and @gaps.pop_front() is some(oldest) {
+    @total -= oldest
+    @total_of_squares -= square(oldest)
+  }
+
+  @gaps.push_back(gap)
+  @total += gap
+  @total_of_squares += square(gap)
+}
+
+pub fn Window.estimate(self, prior: Prior) -> Estimate {
+  // With enough history, the estimate comes from the recent gaps alone.
+  spec gaps = @gaps.items()
+  claim if gaps.size >= min(prior.count, @capacity) {
+    result.mean == gaps.sum() / gaps.size and is_square_root(result.deviation, variance_of(gaps))
+  }
+
+  assumed = max(min(prior.count, @capacity) - @gaps.size, 0)
+
+  // A gap's mean square is its squared mean plus its variance, which is why it's doubled.
+  estimate_from(
+    @gaps.size + assumed,
+    @total + assumed * prior.interval,
+    @total_of_squares + 2 * assumed * square(prior.interval),
+  )
+}
+
+fn estimate_from(count: GapCount, total: Int, total_of_squares: i128) -> Estimate {
+  variance = (count * total_of_squares - square(total)) / square(count)
+  Estimate { mean: total / count, deviation: square_root(variance) }
+}
+
+fn square(n: Int) -> i128 { i128(n) * n }
+
+fn square_root(n: i128) -> Size {
+  require n >= 0
+  claim is_square_root(result, n)
+
+  if Int.of(n) is some(small) { return small.isqrt() }
+  even = 2 * square_root(n / 4)
+  if square(even + 1) <= n { even + 1 } else { even }
+}
