@@ -4,7 +4,7 @@ import ./units { Millis, PositiveMillis }
 pub type GapCount = Int where 1 <= it <= 1_000_000
 
 // The mean and the standard deviation of the gaps in milliseconds, both rounded down.
-pub data Estimate { mean: Size, deviation: Size }
+pub data Estimate { mean: Millis, deviation: Millis }
 
 // What to assume of a peer with little history. Until `count` gaps are known, each missing one is
 // taken to have a mean and a deviation of one `interval`, as if heartbeats came at random. So a new
