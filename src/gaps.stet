@@ -36,11 +36,15 @@ pub fn Window.new(capacity: GapCount) -> Window {
   Window { capacity }
 }
 
-// Adds a gap, and drops the oldest one if the window is full.
+// Whether `after` is `before` with one more gap, and without its oldest if it was full.
+pub spec fn is_with_gap(after: Window, before: Window, gap: Int) -> Bool {
+  gaps = before.gaps.items()
+  kept = if gaps.size < before.capacity { gaps } else { gaps[1..] }
+  after.capacity == before.capacity and after.gaps.items() == kept + [gap]
+}
+
 pub fn Window.add(edit self, gap: Millis) {
-  spec before = old @gaps.items()
-  claim @capacity == old @capacity
-  claim @gaps.items() == if before.size < @capacity { before + [gap] } else { before[1..] + [gap] }
+  claim is_with_gap(self, old self, gap)
 
   if @gaps.size == @capacity and @gaps.pop_front() is some(oldest) {
     @total -= oldest

@@ -1,0 +1,122 @@
+// What one node knows about one peer, and the rules for which heartbeats count.
+import ./gaps { Estimate, Window }
+import ./suspicion { Score, Tuning }
+import ./units { Millis }
+
+// What a heartbeat carries. The sequence number starts again with each incarnation.
+pub data Stamp { incarnation: Int, sequence: Int }
+
+pub table Verdict | counts: Bool {
+  fresh           | true   // the first heartbeat, or a later one of the known incarnation
+  restarted       | true   // from a newer incarnation
+  repeated        | false  // the newest one again
+  outdated        | false  // an earlier one of the known incarnation
+  superseded      | false  // from an older incarnation
+}
+
+pub spec fn is_after(stamp: Stamp, other: Stamp) -> Bool {
+  (stamp.incarnation, stamp.sequence) > (other.incarnation, other.sequence)
+}
+
+// Whether a node whose newest stamp is `newest` has already heard `stamp`, or something later.
+pub spec fn is_stale(stamp: Stamp, newest: Stamp?) -> Bool {
+  newest is some(known) and not is_after(stamp, known)
+}
+
+fn judge(stamp: Stamp, newest: Stamp?) -> Verdict {
+  known = newest else return :fresh
+  if stamp.incarnation > known.incarnation { return :restarted }
+  if stamp.incarnation < known.incarnation { return :superseded }
+  if stamp.sequence > known.sequence { return :fresh }
+  if stamp.sequence == known.sequence { :repeated } else { :outdated }
+}
+
+pub type Peer {
+  pub readonly newest: Stamp? = none,
+  pub readonly window: Window,
+
+  // When a heartbeat last counted. If none has since the watcher started, it's when that was, and
+  // `is_heard` is false.
+  pub readonly silent_since: Millis,
+  pub readonly is_heard: Bool = false,
+  pub readonly is_suspected: Bool = false,
+}
+  claim if @is_heard { @newest is not none }
+
+  // A heartbeat that's stale stays stale, whatever happens next.
+  claim every method {
+    if old @newest is some(known) { is_stale(known, @newest) }
+  }
+
+pub fn Peer.new(tuning: Tuning, now: Millis) -> Peer {
+  Peer { window: Window(tuning.window), silent_since: now }
+}
+
+pub fn Peer.estimate(self, tuning: Tuning) -> Estimate { @window.estimate(tuning.prior()) }
+
+pub fn Peer.score(self, tuning: Tuning, now: Millis) -> Score {
+  require now >= @silent_since
+
+  suspicion.score(now - @silent_since, @estimate(tuning), tuning.margin)
+}
+
+// The first moment at which the score is above the threshold, if the silence lasts.
+pub fn Peer.deadline(self, tuning: Tuning) -> Int {
+  claim result > @silent_since
+
+  @silent_since + suspicion.patience(@estimate(tuning), tuning) + 1
+}
+
+pub fn Peer.hear(edit self, stamp: Stamp, now: Millis) -> Verdict {
+  require now >= @silent_since
+
+  // A stale heartbeat changes nothing at all, and any other ends the silence.
+  claim result.counts == not is_stale(stamp, old @newest)
+  claim if result.counts {
+    @newest == stamp and @silent_since == now and @is_heard and not @is_suspected
+  } else {
+    identical(self, old self)
+  }
+
+  // Nothing from a process that's known to be dead has any effect.
+  claim if old @newest is some(known) and stamp.incarnation < known.incarnation {
+    identical(self, old self)
+  }
+
+  // A gap lies between two heartbeats of one incarnation, with no restart of the watcher between.
+  claim if result.counts and old @is_heard and (old @newest)?.incarnation == stamp.incarnation {
+    gaps.is_with_gap(@window, old @window, now - old @silent_since)
+  } else {
+    identical(@window, old @window)
+  }
+
+  verdict = judge(stamp, @newest)
+  if not verdict.counts { return verdict }
+  if verdict is :fresh and @is_heard { @window.add(now - @silent_since) }
+  @newest = stamp
+  @silent_since = now
+  @is_heard = true
+  @is_suspected = false
+  verdict
+}
+
+// Returns true if this check starts a suspicion.
+pub fn Peer.check(edit self, tuning: Tuning, now: Millis) -> Bool {
+  require now >= @silent_since
+
+  claim @is_suspected == (old @is_suspected or (old self).score(tuning, now) > tuning.threshold)
+  claim result == (@is_suspected and not old @is_suspected)
+  claim identical(self, Peer { ..old self, is_suspected: @is_suspected })
+
+  if @is_suspected or now < @deadline(tuning) { return false }
+  @is_suspected = true
+  true
+}
+
+// The watcher has restarted, and remembers only the newest stamp.
+pub fn Peer.start_over(edit self, now: Millis) {
+  claim @newest == old @newest
+  claim @window.gaps.size == 0 and @silent_since == now and not @is_heard and not @is_suspected
+
+  self = Peer { newest: @newest, window: Window(@window.capacity), silent_since: now }
+}

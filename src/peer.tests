@@ -1,0 +1,87 @@
+const tuning = Tuning { interval: 1000, threshold: 8, margin: 200, window: 3, warm_up: 2 }
+
+fn stamp(incarnation: Int, sequence: Int) -> Stamp { Stamp { incarnation, sequence } }
+fn Peer.recent_gaps(self) -> List<Int> { @window.gaps.map(gap => gap) }
+
+// A peer in its second incarnation, which was heard at 1s, 2s and 3s.
+fn steady_peer() -> Peer {
+  var peer = Peer(tuning, 0)
+  for sequence in 1..=3 { _ = peer.hear(stamp(2, sequence), sequence * 1000) }
+  peer
+}
+
+test "stale heartbeats don't clear a suspicion or touch the gaps" {
+  var peer = steady_peer()
+  expect peer.check(tuning, 6000)
+  expect peer.hear(stamp(2, 3), 6000) == :repeated
+  expect peer.hear(stamp(2, 1), 6000) == :outdated
+  expect peer.hear(stamp(1, 999), 6000) == :superseded
+  expect peer.is_suspected and peer.score(tuning, 6000) == 10
+  expect peer.recent_gaps() == [1000, 1000]
+}
+
+test "a peer's restart keeps the link's history, and its downtime isn't a gap" {
+  var peer = steady_peer()
+  expect peer.hear(stamp(3, 1), 60_000) == :restarted
+  expect peer.hear(stamp(3, 2), 61_100) == :fresh
+  expect peer.recent_gaps() == [1000, 1000, 1100]
+}
+
+test "the watcher's own downtime isn't a gap, and it still knows what's stale" {
+  var peer = steady_peer()
+  peer.start_over(60_000)
+  expect peer.hear(stamp(1, 9), 60_100) == :superseded
+  expect peer.hear(stamp(2, 3), 60_200) == :repeated
+  expect peer.hear(stamp(2, 61), 61_000) == :fresh
+  expect peer.recent_gaps() == []
+}
+
+test "lost heartbeats make one long gap" {
+  var peer = steady_peer()
+  expect peer.hear(stamp(2, 6), 6000) == :fresh
+  expect peer.recent_gaps() == [1000, 1000, 3000]
+}
+
+test "a suspicion starts once, at the deadline, and a fresh heartbeat ends it" {
+  var peer = steady_peer()
+  expect peer.deadline(tuning) == 5601
+  expect not peer.check(tuning, 5600) and peer.check(tuning, 5601) and not peer.check(tuning, 5602)
+  expect peer.hear(stamp(2, 4), 7000) == :fresh and not peer.is_suspected
+}
+
+test "a peer that was never heard is suspected too" {
+  var peer = Peer(tuning, 500)
+  expect not peer.check(tuning, 11_100) and peer.check(tuning, 11_101)
+}
+
+type Few = Int where 1 <= it <= 4
+type Step = arrive(incarnation: Few, sequence: Few) | wait(u16) | restart_watcher
+
+test "a peer agrees with a log of all that arrived" (steps: List<Step>) {
+  var peer = Peer(tuning, 0), now = 0
+  var all_stamps = List<(Int, Int)>()
+  var counted = List<(Int, Int)>()  // the incarnation and time of each, since the watcher started
+  for step in steps {
+    match step {
+      :wait(time) => now += time
+      :restart_watcher => {
+        peer.start_over(now)
+        counted.clear()
+      }
+      :arrive(incarnation, sequence) => {
+        is_new = all_stamps.all(((i, s)) => i < incarnation or (i == incarnation and s < sequence))
+        expect peer.hear(stamp(incarnation, sequence), now).counts == is_new
+        all_stamps.push((incarnation, sequence))
+        if is_new { counted.push((incarnation, now)) }
+      }
+    }
+
+    var expected = List<Int>()
+    for at in 1..counted.size {
+      if counted[at].0 == counted[at - 1].0 { expected.push(counted[at].1 - counted[at - 1].1) }
+    }
+
+    expect peer.recent_gaps() == expected.last_items(3)
+    if counted.last() is some((_, time)) { expect peer.silent_since == time }
+  }
+}
