@@ -1,0 +1,84 @@
+// The rules that each node follows. A node has no clock or network of its own. Whoever runs it:
+// - sends its `next_heartbeat` to every peer, once each interval
+// - passes it each heartbeat that arrives
+// - has it `check` a peer when that peer's `deadline` comes
+import ./peer { Peer, Stamp, Verdict, is_after, is_stale }
+import ./suspicion { Score, Tuning }
+import ./units { Millis }
+
+pub type NodeId = Size
+pub data Heartbeat { sender: NodeId, stamp: Stamp }
+
+pub type Node {
+  pub readonly id: NodeId,
+  pub readonly tuning: Tuning,
+  pub readonly last_sent: Stamp = Stamp { incarnation: 1, sequence: 0 },
+
+  // By id. The node's own entry is never used.
+  pub readonly peers: List<Peer>,
+}
+  // A node never forgets what it has heard, even when it restarts.
+  claim every method {
+    @peers.size == old @peers.size and every at in 0..@peers.size {
+      if (old @peers)[at].newest is some(known) { is_stale(known, @peers[at].newest) }
+    }
+  }
+
+  // Its own stamps never go back.
+  claim every method { not is_after(old @last_sent, @last_sent) }
+
+// A node of a cluster whose ids run from 0 to `cluster_size - 1`. It starts at time 0.
+pub fn Node.new(id: NodeId, cluster_size: Size, tuning: Tuning) -> Node {
+  require id < cluster_size
+
+  Node { id, tuning, peers: List.filled(cluster_size, Peer(tuning, 0)) }
+}
+
+pub fn Node.next_heartbeat(edit self) -> Heartbeat {
+  claim result.sender == @id and result.stamp == @last_sent
+  claim is_after(@last_sent, old @last_sent)
+  claim @last_sent.incarnation == old @last_sent.incarnation
+
+  @last_sent.sequence += 1
+  Heartbeat { sender: @id, stamp: @last_sent }
+}
+
+pub fn Node.receive(edit self, heartbeat: Heartbeat, now: Millis) -> Verdict {
+  require heartbeat.sender != @id
+
+  spec sender = heartbeat.sender
+  claim result.counts == not is_stale(heartbeat.stamp, (old @peers)[sender].newest)
+  claim is_stale(heartbeat.stamp, @peers[sender].newest)
+  claim if not result.counts { identical(self, old self) }
+
+  // One peer's heartbeats say nothing about another.
+  claim every other in 0..@peers.size {
+    if other != sender { identical(@peers[other], (old @peers)[other]) }
+  }
+
+  @peers[heartbeat.sender].hear(heartbeat.stamp, now)
+}
+
+pub fn Node.deadline(self, about: NodeId) -> Int { @peers[about].deadline(@tuning) }
+
+// Returns the peer's score if this check starts a suspicion.
+pub fn Node.check(edit self, about: NodeId, now: Millis) -> Score? {
+  require about != @id
+
+  claim if result is some(score) { score > @tuning.threshold and @peers[about].is_suspected }
+
+  if not @peers[about].check(@tuning, now) { return none }
+  @peers[about].score(@tuning, now)
+}
+
+// Comes back from a crash, with only what's on stable storage: its own incarnation, and each peer's
+// newest stamp.
+pub fn Node.restart(edit self, now: Millis) {
+  claim @last_sent.incarnation == old @last_sent.incarnation + 1
+  claim every watched in @peers {
+    watched.window.gaps.size == 0 and not watched.is_heard and not watched.is_suspected
+  }
+
+  @last_sent = Stamp { incarnation: @last_sent.incarnation + 1, sequence: 0 }
+  for edit watched in @peers { watched.start_over(now) }
+}
