@@ -1,0 +1,25 @@
+fn outage(node: NodeId, start: Millis, downtime: PositiveMillis? = none) -> Outage {
+  Outage { node, start, downtime }
+}
+
+test "a node can't crash while it's down" {
+  expect find_overlap([]) is none
+  expect find_overlap([outage(0, 30), outage(1, 15), outage(0, 10, 20)]) is none
+  expect find_overlap([outage(0, 29), outage(1, 15), outage(0, 10, 20)]) == outage(0, 29)
+  expect find_overlap([outage(0, 10), outage(0, 900, 1)]) == outage(0, 900, 1)
+  expect find_overlap([outage(0, 10, 5), outage(0, 10, 5)]) is not none
+}
+
+type Short = Int where 1 <= it <= 50
+
+test "random outages never overlap, and start within the run" (seed: Int, up: Short, down: Short) {
+  outages = Plan.random(up, down).outages(seed, 3, 500)
+  expect find_overlap(outages) is none and outages.all(each => 0 < each.start < 500)
+  expect [0, 1, 2].all(node => outages.any(each => each.node == node))
+}
+
+test "random outages have the means that were asked for" {
+  outages = Plan.random(900, 100).outages(1, 1, 10_000_000)
+  expect 9800 < outages.size < 10_200
+  expect 980_000 < outages.filter_map(each => each.downtime).sum() < 1_020_000
+}
