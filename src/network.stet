@@ -3,7 +3,7 @@ import random
 import ./node { NodeId }
 import ./units { Millis }
 
-type Hundredths = Decimal(2)
+pub type Hundredths = Decimal(2)
 pub type Percent = Hundredths where 0 <= it <= 100
 
 pub data Conditions {

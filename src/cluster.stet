@@ -1,0 +1,178 @@
+// Runs the nodes on the simulated network, jumping from one scheduled task to the next.
+import ./network { Fate, Link, Network }
+import ./node { Heartbeat, Node, NodeId }
+import ./outages { Plan }
+import ./peer { Verdict }
+import ./suspicion { Score, Tuning }
+import ./units { Millis, PositiveMillis }
+
+pub type ClusterSize = Int where it >= 2
+
+// All that happens to the nodes. None of it depends on how their detectors are tuned.
+pub data Scenario {
+  seed: Int,
+  size: ClusterSize,
+  duration: PositiveMillis,
+  network: Network,
+  plan: Plan,
+}
+
+pub type Event =
+  | crashed(NodeId)
+  | restarted(NodeId, incarnation: Int)
+  | sent(Heartbeat, receiver: NodeId, Fate)
+  | arrived(Heartbeat, receiver: NodeId, Verdict?)  // There's no verdict if the receiver is down.
+  | suspected(watcher: NodeId, about: NodeId, Score)
+  | cleared(watcher: NodeId, about: NodeId)
+
+type Task =
+  | restart(NodeId)
+  | crash(NodeId)
+  | send(NodeId, incarnation: Int)
+  | deliver(Heartbeat, receiver: NodeId)
+  | check(watcher: NodeId, about: NodeId)
+
+// The order of the tasks within one millisecond. Checks come last, so that a heartbeat that arrives
+// right on its deadline is in time.
+fn Task.rank(self) -> u8 {
+  match self {
+    :restart(_) => 0
+    :crash(_) => 1
+    :send(_, _) => 2
+    :deliver(_, _) => 3
+    :check(_, _) => 4
+  }
+}
+
+// `serial` breaks the remaining ties, so that a run doesn't depend on how the heap breaks them.
+type Entry { at: Millis, rank: u8, serial: Int, task: Task }
+
+fn is_before(a: Entry, b: Entry) -> Bool { (a.at, a.rank, a.serial) < (b.at, b.rank, b.serial) }
+
+type Agenda { end: Millis, entries: Heap<Entry> = Heap(), added: Int = 0 }
+
+// A task that's due when the run is over never happens.
+fn Agenda.add(edit self, at: Int, task: Task) {
+  if at >= @end { return }
+  @entries.push(Entry { at, rank: task.rank(), serial: @added, task }, is_before)
+  @added += 1
+}
+
+type Host { node: Node, links: List<Link>, is_up: Bool = true }  // The links are by receiver.
+type Cluster { hosts: List<Host>, agenda: Agenda, now: Millis = 0 }
+
+// Passes each event to `observe` in order, with its time, and returns the nodes as they ended.
+pub fn run<E>(scenario: Scenario, tuning: Tuning, observe: fn(Millis, Event) fails E) -> List<Node>
+    uses nothing {
+  var cluster = Cluster(scenario, tuning)
+  while cluster.agenda.entries.pop(is_before) is some(entry) {
+    cluster.now = entry.at
+    cluster.perform(entry.task, event => observe(entry.at, event))
+  }
+
+  cluster.hosts.map(host => host.node)
+}
+
+fn Cluster.new(scenario: Scenario, tuning: Tuning) -> Cluster {
+  hosts = List.filled_by(scenario.size, id => Host {
+    node: Node(id, scenario.size, tuning),
+    links: List.filled_by(
+      scenario.size,
+      receiver => scenario.network.link(scenario.seed, id, receiver),
+    ),
+  })
+
+  var cluster = Cluster { hosts, agenda: Agenda { end: scenario.duration } }
+  for id in 0..scenario.size { cluster.start(id) }
+  for outage in scenario.plan.outages(scenario.seed, scenario.size, scenario.duration) {
+    cluster.agenda.add(outage.start, :crash(outage.node))
+    if outage.downtime is some(downtime) {
+      cluster.agenda.add(outage.start + downtime, :restart(outage.node))
+    }
+  }
+
+  cluster
+}
+
+fn Cluster.start(edit self, id: NodeId) {
+  @agenda.add(@now, :send(id, @hosts[id].node.last_sent.incarnation))
+  for about in 0..@hosts.size {
+    if about != id { @set_timer(id, about) }
+  }
+}
+
+// Earlier timers aren't canceled, since a check that comes before the deadline does nothing.
+fn Cluster.set_timer(edit self, watcher: NodeId, about: NodeId) {
+  @agenda.add(@hosts[watcher].node.deadline(about), :check(watcher, about))
+}
+
+fn Cluster.perform<E>(edit self, task: Task, emit: fn(Event) fails E) {
+  match task {
+    :restart(id) => @restart(id, emit)
+    :crash(id) => @crash(id, emit)
+    :send(id, incarnation) => @send(id, incarnation, emit)
+    :deliver(heartbeat, receiver) => @deliver(heartbeat, receiver, emit)
+    :check(watcher, about) => @check(watcher, about, emit)
+  }
+}
+
+fn Cluster.restart<E>(edit self, id: NodeId, emit: fn(Event) fails E) {
+  @hosts[id].is_up = true
+  @hosts[id].node.restart(@now)
+  @start(id)
+  emit(:restarted(id, @hosts[id].node.last_sent.incarnation))
+}
+
+fn Cluster.crash<E>(edit self, id: NodeId, emit: fn(Event) fails E) {
+  require @hosts[id].is_up
+
+  @hosts[id].is_up = false
+  emit(:crashed(id))
+}
+
+fn Cluster.send<E>(edit self, id: NodeId, incarnation: Int, emit: fn(Event) fails E) {
+  edit host = @hosts[id]
+
+  // A timer dies with its process, even if the node is back before it's due.
+  if not host.is_up or host.node.last_sent.incarnation != incarnation { return }
+  @agenda.add(@now + host.node.tuning.interval, :send(id, incarnation))
+
+  heartbeat = host.node.next_heartbeat()
+  for receiver in 0..host.links.size {
+    if receiver == id { continue }
+    fate = host.links[receiver].transmit()
+    delivery = Task.deliver(heartbeat, receiver)
+    match fate {
+      :lost => {}
+      :delivered(delay) => @agenda.add(@now + delay, delivery)
+      :repeated(first, second) => {
+        @agenda.add(@now + first, delivery)
+        @agenda.add(@now + second, delivery)
+      }
+    }
+
+    emit(:sent(heartbeat, receiver, fate))
+  }
+}
+
+fn Cluster.deliver<E>(edit self, heartbeat: Heartbeat, receiver: NodeId, emit: fn(Event) fails E) {
+  edit host = @hosts[receiver]
+  if not host.is_up {
+    emit(:arrived(heartbeat, receiver, none))
+    return
+  }
+
+  was_suspected = host.node.peers[heartbeat.sender].is_suspected
+  verdict = host.node.receive(heartbeat, @now)
+  emit(:arrived(heartbeat, receiver, verdict))
+  if not verdict.counts { return }
+  @set_timer(receiver, heartbeat.sender)
+  if was_suspected { emit(:cleared(receiver, heartbeat.sender)) }
+}
+
+fn Cluster.check<E>(edit self, watcher: NodeId, about: NodeId, emit: fn(Event) fails E) {
+  edit host = @hosts[watcher]
+  if host.is_up and host.node.check(about, @now) is some(score) {
+    emit(:suspected(watcher, about, score))
+  }
+}

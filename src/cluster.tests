@@ -1,0 +1,85 @@
+import ./network { Conditions }
+import ./outages { Outage }
+
+const tuning = Tuning { interval: 1000, threshold: 8, margin: 200, window: 10, warm_up: 2 }
+
+fn pair(outages: List<Outage>, conditions: Conditions = Conditions { delay: 10 }) -> Scenario {
+  Scenario {
+    seed: 1,
+    size: 2,
+    duration: 30_000,
+    network: Network { conditions },
+    plan: :scripted(outages),
+  }
+}
+
+fn events_of(scenario: Scenario, with_tuning: Tuning = tuning) -> List<(Millis, Event)> {
+  var events = List<(Millis, Event)>()
+  _ = run(scenario, with_tuning, (at, event) => events.push((at, event)))
+  events
+}
+
+fn is_message(event: Event) -> Bool { event is :sent(_, _, _) | :arrived(_, _, _) }
+
+fn changes_of(scenario: Scenario, with_tuning: Tuning = tuning) -> List<(Millis, Event)> {
+  events_of(scenario, with_tuning).filter(((_, event)) => not is_message(event))
+}
+
+test "nobody is suspected on a perfect network" { expect changes_of(pair([])) == [] }
+
+test "a crash is suspected at the deadline, and cleared by the next incarnation" {
+  expect changes_of(pair([Outage { node: 1, start: 5500, downtime: 10_000 }])) == [
+    (5500, :crashed(1)),
+    (7611, :suspected(0, 1, 8.01)),
+    (15_500, :restarted(1, 2)),
+    (15_510, :cleared(0, 1)),
+  ]
+}
+
+test "a quick restart doesn't leave the old process's timer sending" {
+  events = events_of(pair([Outage { node: 1, start: 1100, downtime: 100 }]))
+  times = events.filter_map(((at, event)) => if event is :sent(_, 0, _) { at } else { none })
+  expect times.first_items(5) == [0, 1000, 1200, 2200, 3200]
+}
+
+test "a heartbeat that arrives right on its deadline is in time" {
+  // The patience for a peer that was never heard is 10.6s.
+  expect changes_of(pair([], Conditions { delay: 10_601 })) == []
+  expect changes_of(pair([], Conditions { delay: 10_602 })).size == 4
+}
+
+fn stormy(seed: Int, plan: Plan, repeat: network.Percent = 30) -> Scenario {
+  conditions = Conditions { loss: 20, repeat, delay: 5, jitter: 2500, repeat_delay: 20_000 }
+  Scenario { seed, size: 3, duration: 60_000, network: Network { conditions }, plan }
+}
+
+test "a seed repeats its run, and another seed doesn't" (seed: u32) {
+  plan = Plan.random(10_000, 3000)
+  expect events_of(stormy(seed, plan)) == events_of(stormy(seed, plan))
+  expect events_of(stormy(seed, plan)) != events_of(stormy(Int(seed) + 1, plan))
+}
+
+test "tuning changes nothing about the messages or the crashes" (seed: Int) {
+  scenario = stormy(seed, :random(10_000, 3000))
+  hasty = Tuning { ..tuning, threshold: 0.5, margin: 1, window: 2 }
+  expect events_of(scenario).filter(((_, event)) => not is_opinion(event))
+    == events_of(scenario, hasty).filter(((_, event)) => not is_opinion(event))
+}
+
+fn is_opinion(event: Event) -> Bool { event is :suspected(_, _, _) | :cleared(_, _) }
+
+// Node 0 stays up, so it never gets a copy without having had the original.
+test "repeating every message changes nothing that a watcher thinks" (seed: Int) {
+  plan = Plan.scripted([
+    Outage { node: 1, start: 10_000, downtime: 500 },
+    Outage { node: 1, start: 15_000, downtime: 12_000 },
+    Outage { node: 2, start: 30_000, downtime: none },
+  ])
+  plain = opinions_of_node_0(stormy(seed, plan, repeat: 0))
+  expect plain.size > 0 and plain == opinions_of_node_0(stormy(seed, plan, repeat: 100))
+}
+
+fn opinions_of_node_0(scenario: Scenario) -> List<(Millis, Event)> {
+  events = events_of(scenario, Tuning { ..tuning, threshold: 1 })
+  events.filter(((_, event)) => event is :suspected(0, _, _) | :cleared(0, _))
+}
