@@ -1,0 +1,160 @@
+// A slow, obvious version of a whole run. It steps through every millisecond, and works out each
+// score afresh from a log of arrivals. It shares only its inputs with the real one: the outages,
+// and the fate of each message.
+import ./cluster { Event, Scenario }
+import ./network { Conditions, Network }
+import ./outages { Plan }
+import ./suspicion { Score, Tuning }
+
+data Message { due: Int, sender: Int, receiver: Int, incarnation: Int, sequence: Int }
+data Process { is_up: Bool = true, incarnation: Int = 1, started: Int = 0 }
+
+// When a watcher started or stopped suspecting a peer: (time, watcher, peer, is suspected).
+type Opinion = (Int, Int, Int, Bool)
+
+fn is_news(message: Message, log: [Message]) -> Bool {
+  not log.any(known => {
+    known.incarnation > message.incarnation
+      or (known.incarnation == message.incarnation and known.sequence >= message.sequence)
+  })
+}
+
+fn is_suspicious(log: [Message], started: Int, now: Int, tuning: Tuning) -> Bool {
+  heard = log.filter(message => message.due >= started)
+  var gaps = List<Int>()
+  for at in 1..heard.size {
+    if heard[at].incarnation == heard[at - 1].incarnation {
+      gaps.push(heard[at].due - heard[at - 1].due)
+    }
+  }
+
+  // A guessed gap is 0 or two intervals, at even odds. To keep them whole, every gap goes in twice.
+  var samples = gaps.last_items(tuning.window).flat_map(gap => [gap] + [gap])
+  while samples.size < 2 * min(tuning.warm_up, tuning.window) {
+    samples.extend([0, 2 * tuning.interval])
+  }
+
+  n = samples.size
+  total = samples.sum()
+  scatter = samples.sum(gap => (n * gap - total) * (n * gap - total))
+  var deviation = 0
+  while (deviation + 1) * (deviation + 1) * n * n * n <= scatter { deviation += 1 }
+
+  silence = now - (heard.last()?.due else started)
+  100 * (silence - total / n) > tuning.threshold.units * (deviation + tuning.margin)
+}
+
+fn modeled_opinions(scenario: Scenario, tuning: Tuning) -> List<Opinion> {
+  outages = scenario.plan.outages(scenario.seed, scenario.size, scenario.duration)
+  var links = Map<(Int, Int), network.Link>()
+  var logs = Map<(Int, Int), List<Message>>(), suspected = Set<(Int, Int)>()
+  for a in 0..scenario.size {
+    for b in 0..scenario.size {
+      if a == b { continue }
+      links[(a, b)] = scenario.network.link(scenario.seed, a, b)
+      logs[(a, b)] = []
+    }
+  }
+
+  var processes = List.filled(scenario.size, Process {})
+  var messages = List<Message>(), opinions = List<Opinion>()
+  for now in 0..scenario.duration {
+    for outage in outages {
+      edit process = processes[outage.node]
+      if outage.downtime is some(downtime) and outage.start + downtime == now {
+        process = Process { incarnation: process.incarnation + 1, started: now }
+        suspected.retain(((watcher, _)) => watcher != outage.node)
+      }
+
+      if outage.start == now { process.is_up = false }
+    }
+
+    for (sender, receiver), edit link in links {
+      process = processes[sender]
+      if not process.is_up or (now - process.started) % tuning.interval != 0 { continue }
+      sequence = (now - process.started) / tuning.interval
+      delays: List<Int> = match link.transmit() {
+        :lost => []
+        :delivered(delay) => [delay]
+        :repeated(first, second) => [first, second]
+      }
+
+      for delay in delays {
+        messages.push(Message {
+          due: now + delay,
+          sender,
+          receiver,
+          incarnation: process.incarnation,
+          sequence,
+        })
+      }
+    }
+
+    for (watcher, about), edit log in logs {
+      if not processes[watcher].is_up { continue }
+      for message in messages {
+        if (message.due, message.receiver, message.sender) != (now, watcher, about) { continue }
+        if is_news(message, log) { log.push(message) }
+      }
+
+      is_suspected = is_suspicious(log, processes[watcher].started, now, tuning)
+      if is_suspected == suspected.has((watcher, about)) { continue }
+      opinions.push((now, watcher, about, is_suspected))
+      if is_suspected {
+        _ = suspected.add((watcher, about))
+      } else {
+        _ = suspected.swap_remove((watcher, about))
+      }
+    }
+
+    messages.retain(message => message.due > now)
+  }
+
+  opinions
+}
+
+type Small = Int where 1 <= it <= 12
+type Tenths = Int where 0 <= it <= 10
+
+data Trial {
+  seed: Int,
+  loss: Tenths,
+  repeat: Tenths,
+  delay: Tenths,
+  jitter: Tenths,
+  uptime: Small,
+  downtime: Small,
+  interval: Small,
+  threshold: Tenths,
+  margin: Small,
+  window: Small,
+  warm_up: Small,
+}
+
+fn Trial.scenario(self) -> Scenario {
+  conditions = Conditions {
+    loss: network.Percent(10 * @loss),
+    repeat: network.Percent(10 * @repeat),
+    delay: @delay,
+    jitter: 3 * @jitter,
+    repeat_delay: 60,
+  }
+
+  plan = Plan.random(15 * @uptime, 3 * @downtime)
+  Scenario { seed: @seed, size: 3, duration: 300, network: Network { conditions }, plan }
+}
+
+fn Trial.tuning(self) -> Tuning {
+  threshold = Score.units(35 * @threshold)
+  Tuning { interval: @interval, threshold, margin: @margin, window: @window, warm_up: @warm_up }
+}
+
+test "every suspicion starts and ends when the model says" (trial: Trial) {
+  var opinions = List<Opinion>()
+  _ = cluster.run(trial.scenario(), trial.tuning(), (at, event) => {
+    if event is :suspected(watcher, about, _) { opinions.push((at, watcher, about, true)) }
+    if event is :cleared(watcher, about) { opinions.push((at, watcher, about, false)) }
+  })
+
+  expect opinions.sorted() == modeled_opinions(trial.scenario(), trial.tuning())
+}
