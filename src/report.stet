@@ -1,0 +1,60 @@
+// Puts a trial's measurements into words.
+import unicode
+import ./cluster { Scenario }
+import ./scorecard { Results }
+import ./trial { Trial }
+import ./units { Millis, format_seconds, format_time }
+
+const nothing_to_measure = "-"
+
+pub fn summary(scenario: Scenario, trial: Trial) -> Text {
+  traffic = trial.traffic
+  crashes = trial.results.detection.crashes.with_noun("crash", "crashes")
+  rows: List<List<Text>> = measures(trial).map(((label, value)) => [label, value])
+  """
+    {scenario.size} nodes for {format_time(scenario.duration)}, with {crashes}
+    heartbeats: {traffic.sent} sent, {traffic.lost} lost, {traffic.copied} delivered twice
+    ignored: {traffic.repeated} repeated, {traffic.outdated} outdated, {traffic.superseded} from an older incarnation
+
+    {unicode.format_table(rows, [:left, :right])}
+    """
+}
+
+fn measures(trial: Trial) -> List<(Text, Text)> {
+  Results { detection, mistakes } = trial.results
+  times = detection.noticed.sorted()
+  [
+    ("threshold", "{trial.tuning.threshold}"),
+    ("crashes noticed (once per watcher)", "{times.size}"),
+    ("  mean time", mean_time(times.sum(time => i128(time)), times.size)),
+    ("  median time", percentile(times, 50)),
+    ("  95th percentile", percentile(times, 95)),
+    ("  longest time", percentile(times, 100)),
+    ("already suspected before the crash", "{detection.already_suspected}"),
+    ("back before it was suspected", "{detection.missed}"),
+    ("watcher or run stopped first", "{detection.cut_short}"),
+    ("healthy nodes suspected", "{mistakes.count()}"),
+    ("  per link per hour", ratio(i128(mistakes.count()) * 3_600_000, mistakes.healthy_time, "")),
+    ("  mean length", mean_time(mistakes.time, mistakes.count())),
+    ("  share of healthy time", ratio(100 * mistakes.time, mistakes.healthy_time, "%")),
+  ]
+}
+
+fn mean_time(total: i128, count: Int) -> Text {
+  if count == 0 { nothing_to_measure } else { format_seconds((total + count / 2) / count) }
+}
+
+// The least time that at least `percent` of the times are within.
+fn percentile(sorted_times: [Millis], percent: Int) -> Text {
+  if sorted_times.is_empty() { return nothing_to_measure }
+  format_seconds(sorted_times[(sorted_times.size * percent).ceil_div(100) - 1])
+}
+
+fn ratio(part: i128, whole: i128, unit: Str) -> Text {
+  if whole == 0 { nothing_to_measure } else { "{(F64(part) / F64(whole)).to_fixed(4)}{unit}" }
+}
+
+expect percentile([10, 20, 30], 50) == "0.020s" and percentile([10, 20, 30, 40], 50) == "0.020s"
+expect percentile(List.filled_by(20, at => at + 1), 95) == "0.019s" and percentile([], 95) == "-"
+expect mean_time(5, 3) == "0.002s" and mean_time(0, 0) == "-"
+expect ratio(1, 3, "%") == "0.3333%" and ratio(0, 0, "%") == "-"

@@ -1,0 +1,42 @@
+// One run of a scenario with one tuning, and all that was measured in it.
+import ./cluster { Event, Scenario }
+import ./scorecard { Results, Scorecard }
+import ./suspicion { Tuning }
+
+pub data Traffic {
+  sent: Int = 0,
+  lost: Int = 0,
+  copied: Int = 0,
+
+  // The arrivals that were ignored, by their verdict.
+  repeated: Int = 0,
+  outdated: Int = 0,
+  superseded: Int = 0,
+}
+
+fn Traffic.observe(edit self, event: Event) {
+  if event is :sent(_, _, fate) {
+    @sent += 1
+    if fate is :lost { @lost += 1 }
+    if fate is :repeated(_, _) { @copied += 1 }
+  } else if event is :arrived(_, _, some(verdict)) {
+    match verdict {
+      :fresh | :restarted => {}
+      :repeated => @repeated += 1
+      :outdated => @outdated += 1
+      :superseded => @superseded += 1
+    }
+  }
+}
+
+pub data Trial { tuning: Tuning, traffic: Traffic, results: Results }
+
+pub fn run(scenario: Scenario, tuning: Tuning) -> Trial uses nothing {
+  var scorecard = Scorecard(scenario.size), traffic = Traffic {}
+  _ = cluster.run(scenario, tuning, (now, event) => {
+    scorecard.observe(now, event)
+    traffic.observe(event)
+  })
+
+  Trial { tuning, traffic, results: scorecard.finish(scenario.duration) }
+}
