@@ -14,6 +14,7 @@ fn simulate_and_report(options: Options, write: fn([u8]) fails io.Error) {
 
 fn main() -> u8 {
   options = cli.read<Options>("heartbeat") catch e { return cli.report(e) }
+  if options.problem() is some(problem) { return cli.report(cli.invalid("heartbeat", problem)) }
   io.with_stdout(write => simulate_and_report(options, write)) catch e {
     return io.report(1, "heartbeat: the output is incomplete: {e}")
   }

@@ -29,7 +29,7 @@ test "the default run stays the same" with scenarios {
 
 test "a network that loses everything leaves every peer suspected" with scenarios {
   with_tool(() => {
-    output = output_of("--nodes 3 --duration 1m --loss 100 --uptime 10y")
+    output = output_of("--nodes 3 --duration 1m --loss 100 --no-crashes")
     expect output.contains("360 sent, 360 lost, 0 delivered twice")
     expect row(output, "healthy nodes suspected") == ["6"]
     expect row(output, "per link per hour") == ["60.0000"]
@@ -51,5 +51,33 @@ test "settings that are out of range are refused" with scenarios {
       expect run_command("--interval {length}")
         == refusal("--interval: has to be a whole number of milliseconds, from 1ms to 10y")
     }
+  })
+}
+
+const perfect = "--loss 0 --repeat 0 --delay 10ms --jitter 0s"
+
+test "scripted crashes on a perfect network" with scenarios {
+  with_tool(() => {
+    // Each node's last heartbeat arrives 490ms before its crash, and patience lasts for 2.6s.
+    output = output_of("{perfect} --nodes 3 --duration 1m --crash 1@20.5s+1s --crash 2@40.5s")
+    expect output.starts_with("3 nodes for 1m0s, with 2 crashes\n")
+    expect row(output, "crashes noticed (once per watcher)") == ["2"]
+    expect row(output, "longest time") == ["2.111s"]
+    expect row(output, "back before it was suspected") == ["2"]
+    expect row(output, "healthy nodes suspected") == ["0"]
+  })
+}
+
+test "crashes that can't happen are refused" with scenarios {
+  with_tool(() => {
+    expect run_command("--crash 5@1s") == refusal(`--crash "5@1s": the nodes are 0 to 4`)
+    expect run_command("--crash 1@1h") == refusal(`--crash "1@1h0m0s": the run is over by then`)
+    expect run_command("--crash 1@9s --crash 1@1s")
+      == refusal(`--crash "1@9s": that node is already down`)
+    expect run_command("--crash 1@1s --no-crashes") == refusal("--crash can't go with --no-crashes")
+    expect run_command("--crash 1@1s --downtime 5s")
+      == refusal("--uptime and --downtime are only for random crashes")
+    expect run_command("--crash soon")
+      == refusal("--crash must be NODE@TIME or NODE@TIME+DOWNTIME, such as 2@90s+15s")
   })
 }

@@ -7,6 +7,9 @@ import ./suspicion { Score, Tuning }
 import ./units { Millis }
 
 pub type NodeId = Size
+
+pub fn read_id(text: Str) -> NodeId? { NodeId.of(try text.parse_digits(10)) }
+
 pub data Heartbeat { sender: NodeId, stamp: Stamp }
 
 pub type Node {

@@ -1,10 +1,32 @@
 // When nodes crash, and for how long.
 import random
-import ./node { NodeId }
-import ./units { Millis, PositiveMillis }
+import ./node { NodeId, read_id }
+import ./units { Millis, PositiveMillis, format_time, read_time }
 
 // A node with no `downtime` stays down.
 pub data Outage { node: NodeId, start: Millis, downtime: PositiveMillis? }
+
+pub Outage is Shown {
+  fn text(self) -> Text {
+    crash = "{@node}@{format_time(@start)}"
+    if @downtime is some(downtime) { "{crash}+{format_time(downtime)}" } else { crash }
+  }
+}
+
+pub Outage is FromText {
+  misfit = "must be NODE@TIME or NODE@TIME+DOWNTIME, such as 2@90s+15s"
+
+  fn read(text: Str) -> Outage? {
+    (id, times) = text.cut('@')
+    (start, rest) = (try times).cut('+')
+    var outage = Outage { node: try read_id(id), start: try read_time(start), downtime: none }
+    if rest is some(downtime) {
+      outage.downtime = try PositiveMillis.of(try read_time(downtime))
+    }
+
+    outage
+  }
+}
 
 // Whether a node is back from `self` by the time that `later` starts.
 fn Outage.is_over_by(self, later: Outage) -> Bool {

@@ -23,3 +23,14 @@ test "random outages have the means that were asked for" {
   expect 9800 < outages.size < 10_200
   expect 980_000 < outages.filter_map(each => each.downtime).sum() < 1_020_000
 }
+
+test "an outage reads back from its text" (written: Outage) {
+  expect Outage.read("{written}") == written
+}
+
+test "what an outage's text may be" {
+  expect Outage.read("2@90s+15s") == outage(2, 90_000, 15_000)
+  expect Outage.read("0@0s") == outage(0, 0)
+  expect Outage.read(each("", "2", "2@", "@1s", "-1@1s", "2@-1s", "2@1s+", "2@1s+0s", "2@1us"))
+    is none
+}

@@ -14,6 +14,8 @@ pub fn to_millis(duration: Duration) -> Millis? {
   Millis.of(duration.ms())
 }
 
+pub fn read_time(text: Str) -> Millis? { to_millis(try time.parse_duration(text)) }
+
 // Gives the form that the command line takes, such as 250ms or 1m30s.
 pub fn format_time(length: Millis) -> Text { time.format_duration(Duration.from_ms(length)) }
 
