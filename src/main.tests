@@ -81,3 +81,14 @@ test "crashes that can't happen are refused" with scenarios {
       == refusal("--crash must be NODE@TIME or NODE@TIME+DOWNTIME, such as 2@90s+15s")
   })
 }
+
+test "a link can have its own conditions" with scenarios {
+  with_tool(() => {
+    output = output_of("{perfect} --nodes 3 --duration 1m --no-crashes --link 2-all:loss=100")
+    expect output.contains("360 sent, 120 lost") and row(output, "healthy nodes suspected") == ["2"]
+    expect run_command("--link 0-5:delay=1s")
+      == refusal(`--link "0-5:delay=1s": the nodes are 0 to 4`)
+    expect run_command("--link 1-1:delay=1s")
+      == refusal(`--link "1-1:delay=1s": a node has no link to itself`)
+  })
+}

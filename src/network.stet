@@ -1,7 +1,7 @@
 // A simulated network, whose one-way links lose, delay and repeat messages.
 import random
-import ./node { NodeId }
-import ./units { Millis }
+import ./node { NodeId, read_id }
+import ./units { Millis, format_time, read_time }
 
 pub type Hundredths = Decimal(2)
 pub type Percent = Hundredths where 0 <= it <= 100
@@ -23,6 +23,57 @@ pub type Change =
 
 // Changes the conditions of some links. An end that's none stands for every node.
 pub data Override { sender: NodeId?, receiver: NodeId?, changes: List<Change> }
+  where not changes.is_empty()
+
+pub Override is Shown {
+  fn text(self) -> Text {
+    "{format_end(@sender)}-{format_end(@receiver)}:{@changes.map(format_change).join(",")}"
+  }
+}
+
+pub Override is FromText {
+  misfit = "must be FROM-TO:NAME=VALUE,..., such as 2-all:loss=20,jitter=400ms"
+
+  fn read(text: Str) -> Override? {
+    (ends, some(settings)) = text.cut(':') else return none
+    (sender, some(receiver)) = ends.cut('-') else return none
+    var changes = List<Change>()
+    for setting in settings.split(',') { changes.push(try read_change(setting)) }
+    Override {
+      sender: if sender == "all" { none } else { try read_id(sender) },
+      receiver: if receiver == "all" { none } else { try read_id(receiver) },
+      changes,
+    }
+  }
+}
+
+fn format_end(end: NodeId?) -> Text {
+  if end is some(id) { "{id}" } else { "all" }
+}
+
+fn format_change(change: Change) -> Text {
+  match change {
+    :loss(share) => "loss={share}"
+    :repeat(share) => "repeat={share}"
+    :delay(time) => "delay={format_time(time)}"
+    :jitter(time) => "jitter={format_time(time)}"
+    :repeat_delay(time) => "repeat-delay={format_time(time)}"
+  }
+}
+
+fn read_change(text: Str) -> Change? {
+  (name, some(value)) = text.cut('=') else return none
+  match name {
+    "loss" => :loss(try read_percent(value))
+    "repeat" => :repeat(try read_percent(value))
+    "delay" => :delay(try read_time(value))
+    "jitter" => :jitter(try read_time(value))
+    "repeat-delay" => :repeat_delay(try read_time(value))
+    else => none
+  }
+}
+
+fn read_percent(text: Str) -> Percent? { Percent.of(try Hundredths.read(text)) }
 
 // What becomes of a message. Each number is the time from sending to arrival.
 pub type Fate = lost | delivered(Size) | repeated(first: Size, second: Size)

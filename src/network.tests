@@ -54,3 +54,14 @@ test "an override changes only the links that it names, and the last one wins" {
   expect network.link(1, 2, 0).conditions
     == Conditions { delay: 1, loss: 9, jitter: 7, repeat: 3, repeat_delay: 4 }
 }
+
+test "an override reads back from its text" (written: Override) {
+  expect Override.read("{written}") == written
+}
+
+test "what an override's text may be" {
+  expect Override.read("2-all:loss=0.5,jitter=1.5s")
+    == Override { sender: 2, receiver: none, changes: [:loss(0.5), :jitter(1500)] }
+  expect Override.read(each("", "0-1", "0-1:", "0:loss=1", "x-1:loss=1", "0-1:loss=1,")) is none
+  expect Override.read(each("0-1:loss=101", "0-1:loss", "0-1:delay=-1s", "0-1:speed=1")) is none
+}

@@ -2,7 +2,7 @@
 import cli
 import ./cluster { ClusterSize, Scenario }
 import ./gaps { GapCount }
-import ./network { Conditions, Network, Percent }
+import ./network { Conditions, Network, Override, Percent }
 import ./outages { Outage, Plan }
 import ./suspicion { Threshold, Tuning }
 import ./units { Millis, to_millis }
@@ -17,29 +17,33 @@ pub type PositiveSpan = Duration
 // Simulates a cluster whose nodes score each other's silences, and reports how quickly crashes were
 // noticed and how often healthy nodes were suspected.
 pub data Options {
-  nodes: ClusterSize = 5,  // how many nodes, which are numbered from 0
+  nodes: ClusterSize = 5,       // how many nodes, which are numbered from 0
   duration: PositiveSpan = 1h,  // how long to simulate
-  seed: Int = 1,  // decides every loss, delay, repeat and random crash
+  seed: Int = 1,                // decides every loss, delay, repeat and random crash
   interval: PositiveSpan = 1s,  // the time between a node's heartbeats
-  threshold: Threshold = 8,  // suspect a peer whose score is above this
-  margin: PositiveSpan?,  // added to each deviation (a fifth of the interval by default)
-  window: GapCount = 100,  // how many recent gaps to keep for each peer
-  warm_up: GapCount = 10,  // be more patient with a peer until this many gaps are known
-  loss: Percent = 5,  // the share of heartbeats that are lost
-  repeat: Percent = 2,  // the share of the others that arrive twice
-  delay: Span = 20ms,  // the least time that a heartbeat takes
-  jitter: Span = 100ms,  // the most that's added to the delay
-  repeat_delay: Span = 10s,  // the most that a copy trails its original by
-  uptime: PositiveSpan?,  // the mean time until a node's next random crash (10m by default)
+  threshold: Threshold = 8,     // suspect a peer whose score is above this
+  margin: PositiveSpan?,        // added to each deviation (a fifth of the interval by default)
+  window: GapCount = 100,       // how many recent gaps to keep for each peer
+  warm_up: GapCount = 10,       // be more patient with a peer until this many gaps are known
+  loss: Percent = 5,            // the share of heartbeats that are lost
+  repeat: Percent = 2,          // the share of the others that arrive twice
+  delay: Span = 20ms,           // the least time that a heartbeat takes
+  jitter: Span = 100ms,         // the most that's added to the delay
+  repeat_delay: Span = 10s,     // the most that a copy trails its original by
+  // give some links their own loss, repeat, delay, jitter or repeat-delay: 2-0:loss=20,jitter=1s
+  // for heartbeats from node 2 to node 0. Either end may be "all"
+  links: List<Override>,
+  uptime: PositiveSpan?,    // the mean time until a node's next random crash (10m by default)
   downtime: PositiveSpan?,  // the mean time until it restarts (20s by default)
-  crashes: List<Outage>,  // in place of random crashes: 2@90s, or 2@90s+15s to restart 15s later
-  no_crashes: Bool,  // keep every node up
+  crashes: List<Outage>,    // in place of random crashes: 2@90s, or 2@90s+15s to restart 15s later
+  no_crashes: Bool,         // keep every node up
 }
 
 pub Options is cli.Cli {
   threshold as "--threshold SCORE",
   loss as "--loss PERCENT",
   repeat as "--repeat PERCENT",
+  links as "--link FROM-TO:SETTINGS",
   crashes as "--crash NODE@TIME"
 }
 
@@ -47,6 +51,16 @@ fn millis(span: Duration) -> Millis { to_millis(span) else panic("a span's type 
 
 // Checks the options against each other.
 pub fn Options.problem(self) -> LogLine? {
+  for link in @links {
+    if [link.sender, link.receiver].any(end => end is some(id) and id >= @nodes) {
+      return "--link {link}: the nodes are 0 to {@nodes - 1}"
+    }
+
+    if link.sender is not none and link.sender == link.receiver {
+      return "--link {link}: a node has no link to itself"
+    }
+  }
+
   if @no_crashes and not @crashes.is_empty() { return "--crash can't go with --no-crashes" }
   if @plan() is :scripted(_) and (@uptime is not none or @downtime is not none) {
     return "--uptime and --downtime are only for random crashes"
@@ -82,7 +96,7 @@ pub fn Options.scenario(self) -> Scenario {
     seed: @seed,
     size: @nodes,
     duration: millis(@duration),
-    network: Network { conditions },
+    network: Network { conditions, overrides: @links },
     plan: @plan(),
   }
 }
