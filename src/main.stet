@@ -9,7 +9,8 @@ import ./trial
 
 fn simulate_and_report(options: Options, write: fn([u8]) fails io.Error) {
   scenario = options.scenario()
-  write(report.summary(scenario, trial.run(scenario, options.tuning())))
+  trials = options.tunings().map(tuning => trial.run(scenario, tuning))
+  write(report.summary(scenario, trials))
 }
 
 fn main() -> u8 {

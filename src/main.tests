@@ -92,3 +92,17 @@ test "a link can have its own conditions" with scenarios {
       == refusal(`--link "1-1:delay=1s": a node has no link to itself`)
   })
 }
+
+test "thresholds are compared on the same run, each as if it were alone" with scenarios {
+  with_tool(() => {
+    output = output_of("--duration 10m --uptime 2m --threshold 2 --threshold 12.5")
+    expect row(output, "threshold") == ["2.00", "12.50"]
+    hasty = output_of("--duration 10m --uptime 2m --threshold 2")
+    patient = output_of("--duration 10m --uptime 2m --threshold 12.5")
+    expect hasty.lines()[..3] == patient.lines()[..3]
+    for label in ["mean time", "healthy nodes suspected"] {
+      expect row(hasty, label) != row(patient, label)
+      expect row(output, label) == row(hasty, label) + row(patient, label)
+    }
+  })
+}

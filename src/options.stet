@@ -21,15 +21,16 @@ pub data Options {
   duration: PositiveSpan = 1h,  // how long to simulate
   seed: Int = 1,                // decides every loss, delay, repeat and random crash
   interval: PositiveSpan = 1s,  // the time between a node's heartbeats
-  threshold: Threshold = 8,     // suspect a peer whose score is above this
-  margin: PositiveSpan?,        // added to each deviation (a fifth of the interval by default)
-  window: GapCount = 100,       // how many recent gaps to keep for each peer
-  warm_up: GapCount = 10,       // be more patient with a peer until this many gaps are known
-  loss: Percent = 5,            // the share of heartbeats that are lost
-  repeat: Percent = 2,          // the share of the others that arrive twice
-  delay: Span = 20ms,           // the least time that a heartbeat takes
-  jitter: Span = 100ms,         // the most that's added to the delay
-  repeat_delay: Span = 10s,     // the most that a copy trails its original by
+  // suspect a peer whose score is above this (8 by default). Give several to compare them
+  thresholds: List<Threshold>,
+  margin: PositiveSpan?,     // added to each deviation (a fifth of the interval by default)
+  window: GapCount = 100,    // how many recent gaps to keep for each peer
+  warm_up: GapCount = 10,    // be more patient with a peer until this many gaps are known
+  loss: Percent = 5,         // the share of heartbeats that are lost
+  repeat: Percent = 2,       // the share of the others that arrive twice
+  delay: Span = 20ms,        // the least time that a heartbeat takes
+  jitter: Span = 100ms,      // the most that's added to the delay
+  repeat_delay: Span = 10s,  // the most that a copy trails its original by
   // give some links their own loss, repeat, delay, jitter or repeat-delay: 2-0:loss=20,jitter=1s
   // for heartbeats from node 2 to node 0. Either end may be "all"
   links: List<Override>,
@@ -40,7 +41,7 @@ pub data Options {
 }
 
 pub Options is cli.Cli {
-  threshold as "--threshold SCORE",
+  thresholds as "--threshold SCORE",
   loss as "--loss PERCENT",
   repeat as "--repeat PERCENT",
   links as "--link FROM-TO:SETTINGS",
@@ -101,8 +102,16 @@ pub fn Options.scenario(self) -> Scenario {
   }
 }
 
-pub fn Options.tuning(self) -> Tuning {
+// One for each threshold, and so at least one.
+pub fn Options.tunings(self) -> List<Tuning> {
   interval = millis(@interval)
   margin = @margin.map(millis) else interval.ceil_div(5)
-  Tuning { interval, threshold: @threshold, margin, window: @window, warm_up: @warm_up }
+  thresholds: List<Threshold> = if @thresholds.is_empty() { [8] } else { @thresholds }
+  thresholds.map(threshold => Tuning {
+    interval,
+    threshold,
+    margin,
+    window: @window,
+    warm_up: @warm_up,
+  })
 }

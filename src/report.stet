@@ -1,23 +1,37 @@
-// Puts a trial's measurements into words.
+// Puts the trials' measurements into words.
 import unicode
 import ./cluster { Scenario }
 import ./scorecard { Results }
-import ./trial { Trial }
+import ./trial { Traffic, Trial }
 import ./units { Millis, format_seconds, format_time }
 
 const nothing_to_measure = "-"
 
-pub fn summary(scenario: Scenario, trial: Trial) -> Text {
-  traffic = trial.traffic
-  crashes = trial.results.detection.crashes.with_noun("crash", "crashes")
-  rows: List<List<Text>> = measures(trial).map(((label, value)) => [label, value])
+// The trials are of one scenario, and each gets a column.
+pub fn summary(scenario: Scenario, trials: [Trial]) -> Text {
+  require not trials.is_empty()
+
+  // The crashes and the traffic are the same in every trial.
+  crashes = trials[0].results.detection.crashes.with_noun("crash", "crashes")
+  Traffic { sent, lost, copied, repeated, outdated, superseded } = trials[0].traffic
   """
     {scenario.size} nodes for {format_time(scenario.duration)}, with {crashes}
-    heartbeats: {traffic.sent} sent, {traffic.lost} lost, {traffic.copied} delivered twice
-    ignored: {traffic.repeated} repeated, {traffic.outdated} outdated, {traffic.superseded} from an older incarnation
+    heartbeats: {sent} sent, {lost} lost, {copied} delivered twice
+    ignored: {repeated} repeated, {outdated} outdated, {superseded} from an older incarnation
 
-    {unicode.format_table(rows, [:left, :right])}
+    {comparison(trials)}
     """
+}
+
+fn comparison(trials: [Trial]) -> Text {
+  var rows: List<List<Text>> = measures(trials[0]).map(((label, _)) => [label])
+  var alignments: List<unicode.Align> = [:left]
+  for trial in trials {
+    for at, (_, value) in measures(trial) { rows[at].push(value) }
+    alignments.push(:right)
+  }
+
+  unicode.format_table(rows, alignments)
 }
 
 fn measures(trial: Trial) -> List<(Text, Text)> {
