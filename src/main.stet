@@ -4,13 +4,16 @@
 import cli
 import io
 import ./options { Options }
+import ./replay
 import ./report
 import ./trial
 
 fn simulate_and_report(options: Options, write: fn([u8]) fails io.Error) {
   scenario = options.scenario()
-  trials = options.tunings().map(tuning => trial.run(scenario, tuning))
+  tunings = options.tunings()
+  trials = tunings.map(tuning => trial.run(scenario, tuning))
   write(report.summary(scenario, trials))
+  write("\nreplay with: {replay.arguments(scenario, tunings)}\n")
 }
 
 fn main() -> u8 {

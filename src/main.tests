@@ -106,3 +106,11 @@ test "thresholds are compared on the same run, each as if it were alone" with sc
     }
   })
 }
+
+test "the replay line gives the same output" with scenarios {
+  with_tool(() => {
+    crashes = each("--uptime 20s", "--no-crashes", "--crash 1@5s+2s --crash 0@1m")
+    output = output_of("--seed -3 --duration 2m --interval 333ms --link all-1:jitter=2s {crashes}")
+    expect output_of(row(output, "replay with:").join(" ")) == output
+  })
+}
