@@ -114,3 +114,35 @@ test "the replay line gives the same output" with scenarios {
     expect output_of(row(output, "replay with:").join(" ")) == output
   })
 }
+
+test "a trace lists the changes, and leaves the report as it was" with scenarios {
+  with_tool(() => {
+    arguments = "{perfect} --nodes 2 --duration 1m --crash 1@20.5s+10s"
+    expect output_of("{arguments} --trace changes") == """
+      events at threshold 8.00
+         20.500s  node 1 crashes
+         22.611s  node 0 suspects 1, with a score of 8.01
+         30.500s  node 1 restarts as incarnation 2
+         30.510s  node 0 stops suspecting 1
+
+      {output_of(arguments)}
+      """
+  })
+}
+
+test "a trace of messages says what became of each one" with scenarios {
+  with_tool(() => {
+    output = output_of("--nodes 2 --duration 1m --repeat 100 --crash 1@20.5s+2s --trace messages")
+    expect output.contains("\n    0.000s  node 0 sends #1.1 to 1, which is copied\n")
+    expect output.contains("node 1 is down, and misses #1.22 from 0\n")
+    expect output.contains("node 0 gets #2.1 from 1, a new incarnation\n")
+
+    lost = output.count("which is lost")
+    repeated = output.count("as repeated")
+    outdated = output.count("as outdated")
+    superseded = output.count("as from an older")
+    expect lost > 0 and repeated > 0 and outdated > 0 and superseded > 0
+    expect output.contains("{output.count(" sends ")} sent, {lost} lost, {output.count("copied")} ")
+    expect output.contains("ignored: {repeated} repeated, {outdated} outdated, {superseded} from")
+  })
+}

@@ -5,6 +5,7 @@ import ./gaps { GapCount }
 import ./network { Conditions, Network, Override, Percent }
 import ./outages { Outage, Plan }
 import ./suspicion { Threshold, Tuning }
+import ./timeline { Detail }
 import ./units { Millis, to_millis }
 
 pub type Span = Duration
@@ -38,6 +39,7 @@ pub data Options {
   downtime: PositiveSpan?,  // the mean time until it restarts (20s by default)
   crashes: List<Outage>,    // in place of random crashes: 2@90s, or 2@90s+15s to restart 15s later
   no_crashes: Bool,         // keep every node up
+  trace: Detail?,           // list the crashes, restarts and suspicions, or every heartbeat too
 }
 
 pub Options is cli.Cli {
@@ -45,6 +47,7 @@ pub Options is cli.Cli {
   loss as "--loss PERCENT",
   repeat as "--repeat PERCENT",
   links as "--link FROM-TO:SETTINGS",
+  trace as "--trace",
   crashes as "--crash NODE@TIME"
 }
 

@@ -2,6 +2,7 @@
 import ./cluster { Event, Scenario }
 import ./scorecard { Results, Scorecard }
 import ./suspicion { Tuning }
+import ./units { Millis }
 
 pub data Traffic {
   sent: Int = 0,
@@ -31,11 +32,14 @@ fn Traffic.observe(edit self, event: Event) {
 
 pub data Trial { tuning: Tuning, traffic: Traffic, results: Results }
 
-pub fn run(scenario: Scenario, tuning: Tuning) -> Trial uses nothing {
+// Passes each event on to `observe` as it happens.
+pub fn run<E>(scenario: Scenario, tuning: Tuning, observe: fn(Millis, Event) fails E) -> Trial
+    uses nothing {
   var scorecard = Scorecard(scenario.size), traffic = Traffic {}
   _ = cluster.run(scenario, tuning, (now, event) => {
     scorecard.observe(now, event)
     traffic.observe(event)
+    observe(now, event)
   })
 
   Trial { tuning, traffic, results: scorecard.finish(scenario.duration) }
