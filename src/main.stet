@@ -32,6 +32,10 @@ fn simulate_and_report(options: Options, write: fn([u8]) fails io.Error) {
   tunings = options.tunings()
   trials = tunings.map(tuning => run_trial(scenario, tuning, options.trace, write))
   write(report.summary(scenario, trials))
+  if options.show_links {
+    for each_trial in trials { write("\n{report.links(each_trial)}") }
+  }
+
   write("\nreplay with: {replay.arguments(scenario, tunings)}\n")
 }
 

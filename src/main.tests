@@ -146,3 +146,22 @@ test "a trace of messages says what became of each one" with scenarios {
     expect output.contains("ignored: {repeated} repeated, {outdated} outdated, {superseded} from")
   })
 }
+
+test "the table of links shows that only the erratic one earned more patience" with scenarios {
+  with_tool(() => {
+    output = output_of("{perfect} --nodes 2 --no-crashes --link 1-0:jitter=900ms --show-links")
+    expect row(output, "0   1") == ["100", "1.000s", "0.000s", "2.600s", "0"]
+
+    // The difference of two delays of up to 0.9s has a deviation of 0.37s, which gives about 5.5s.
+    patience = row(output, "1   0")[3].trim_suffix("s").to_float() else panic("it's in seconds")
+    expect 5.0 < patience < 6.0
+  })
+}
+
+test "a false suspicion is listed under the link that it was about" with scenarios {
+  with_tool(() => {
+    output = output_of("{perfect} --nodes 2 --no-crashes --link 1-0:loss=100 --show-links")
+    expect row(output, "1   0") == ["0", "1.000s", "1.000s", "10.600s", "1"]
+    expect row(output, "0   1").last() == "0"
+  })
+}

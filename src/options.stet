@@ -40,6 +40,7 @@ pub data Options {
   crashes: List<Outage>,    // in place of random crashes: 2@90s, or 2@90s+15s to restart 15s later
   no_crashes: Bool,         // keep every node up
   trace: Detail?,           // list the crashes, restarts and suspicions, or every heartbeat too
+  show_links: Bool,         // list what each node has learned of each peer by the end
 }
 
 pub Options is cli.Cli {

@@ -2,6 +2,7 @@
 import unicode
 import ./cluster { Scenario }
 import ./scorecard { Results }
+import ./suspicion
 import ./trial { Traffic, Trial }
 import ./units { Millis, format_seconds, format_time }
 
@@ -52,6 +53,32 @@ fn measures(trial: Trial) -> List<(Text, Text)> {
     ("  mean length", mean_time(mistakes.time, mistakes.count())),
     ("  share of healthy time", ratio(100 * mistakes.time, mistakes.healthy_time, "%")),
   ]
+}
+
+// What each watcher had learned of each peer by the end.
+pub fn links(trial: Trial) -> Text {
+  var rows: List<List<Text>> = [
+    ["from", "to", "gaps", "mean", "deviation", "patience", "false suspicions"],
+  ]
+  for sender in 0..trial.nodes.size {
+    for watcher in trial.nodes {
+      if watcher.id == sender { continue }
+      watched = watcher.peers[sender]
+      usual = watched.estimate(trial.tuning)
+      rows.push([
+        "{sender}",
+        "{watcher.id}",
+        "{watched.window.gaps.size}",
+        format_seconds(usual.mean),
+        format_seconds(usual.deviation),
+        format_seconds(suspicion.patience(usual, trial.tuning)),
+        "{trial.results.mistakes.by_link.get((watcher.id, sender)) else 0}",
+      ])
+    }
+  }
+
+  columns = unicode.format_table(rows, List.filled(rows[0].size, unicode.Align.right))
+  "links at threshold {trial.tuning.threshold}\n{columns}"
 }
 
 fn mean_time(total: i128, count: Int) -> Text {

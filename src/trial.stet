@@ -1,5 +1,6 @@
 // One run of a scenario with one tuning, and all that was measured in it.
 import ./cluster { Event, Scenario }
+import ./node { Node }
 import ./scorecard { Results, Scorecard }
 import ./suspicion { Tuning }
 import ./units { Millis }
@@ -30,17 +31,18 @@ fn Traffic.observe(edit self, event: Event) {
   }
 }
 
-pub data Trial { tuning: Tuning, traffic: Traffic, results: Results }
+// The nodes are as they were when the run ended, or when they last crashed if they're down.
+pub data Trial { tuning: Tuning, traffic: Traffic, results: Results, nodes: List<Node> }
 
 // Passes each event on to `observe` as it happens.
 pub fn run<E>(scenario: Scenario, tuning: Tuning, observe: fn(Millis, Event) fails E) -> Trial
     uses nothing {
   var scorecard = Scorecard(scenario.size), traffic = Traffic {}
-  _ = cluster.run(scenario, tuning, (now, event) => {
+  nodes = cluster.run(scenario, tuning, (now, event) => {
     scorecard.observe(now, event)
     traffic.observe(event)
     observe(now, event)
   })
 
-  Trial { tuning, traffic, results: scorecard.finish(scenario.duration) }
+  Trial { tuning, traffic, results: scorecard.finish(scenario.duration), nodes }
 }
