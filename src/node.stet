@@ -54,6 +54,12 @@ pub fn Node.receive(edit self, heartbeat: Heartbeat, now: Millis) -> Verdict {
   claim is_stale(heartbeat.stamp, @peers[sender].newest)
   claim if not result.counts { identical(self, old self) }
 
+  // The time across a restart, at either end, is never a gap.
+  spec before = (old @peers)[sender]
+  claim if not before.is_heard or before.newest?.incarnation != heartbeat.stamp.incarnation {
+    identical(@peers[sender].window, before.window)
+  }
+
   // One peer's heartbeats say nothing about another.
   claim every other in 0..@peers.size {
     if other != sender { identical(@peers[other], (old @peers)[other]) }
@@ -68,6 +74,9 @@ pub fn Node.deadline(self, about: NodeId) -> Int { @peers[about].deadline(@tunin
 pub fn Node.check(edit self, about: NodeId, now: Millis) -> Score? {
   require about != @id
 
+  spec before = (old @peers)[about]
+  claim (result is not none)
+    == (not before.is_suspected and before.score(@tuning, now) > @tuning.threshold)
   claim if result is some(score) { score > @tuning.threshold and @peers[about].is_suspected }
 
   if not @peers[about].check(@tuning, now) { return none }
