@@ -3,7 +3,7 @@
 set -eu
 
 "$PROGRAM" --seed 7 > first
-"$PROGRAM" --seed 7 > second
+"$PROGRAM" $(sed -n 's/^replay with: //p' first) > second
 cmp first second
 grep -q '^crashes noticed' first
 
@@ -11,3 +11,15 @@ code=0
 "$PROGRAM" --nodes 1 2> err || code=$?
 [ "$code" = 2 ]
 grep -qF -- '--nodes must be at least 2' err
+
+# A large cluster, with about two million heartbeats.
+"$PROGRAM" --nodes 200 --duration 50s --crash 7@20s --link 3-all:loss=30 > large
+grep -q '^crashes noticed (once per watcher)  *199$' large
+
+# The longest times and the largest windows don't overflow.
+"$PROGRAM" --duration 10y --interval 30d --uptime 1y --downtime 1y --jitter 10y --margin 10y \
+  --repeat-delay 10y --threshold 0 --threshold 10000 --show-links > long
+"$PROGRAM" --duration 10y --interval 10y --uptime 10y --downtime 10y --delay 10y \
+  --window 1000000 --warm-up 1000000 --threshold 10000 --show-links > longest
+grep -q '^replay with' long
+grep -q '^replay with' longest
