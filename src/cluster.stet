@@ -6,7 +6,8 @@ import ./peer { Verdict }
 import ./suspicion { Score, Tuning }
 import ./units { Millis, PositiveMillis }
 
-pub type ClusterSize = Int where it >= 2
+// Every node watches every other, so the largest cluster would already take tens of gigabytes.
+pub type ClusterSize = Int where 2 <= it <= 10_000
 
 // All that happens to the nodes. None of it depends on how their detectors are tuned.
 pub data Scenario {

@@ -41,7 +41,8 @@ test "a network that loses everything leaves every peer suspected" with scenario
 
 test "settings that are out of range are refused" with scenarios {
   with_tool(() => {
-    expect run_command("--nodes 1") == refusal("--nodes must be at least 2")
+    expect run_command("--nodes 1") == refusal("--nodes must be 2 to 10000")
+    expect run_command("--nodes 92337203685477580") == refusal("--nodes must be 2 to 10000")
     expect run_command("--loss 101") == refusal("--loss must be 0 to 100")
     expect run_command("--threshold -1") == refusal("--threshold must be 0 to 10000")
     expect run_command("--window 0") == refusal("--window must be 1 to 1000000")

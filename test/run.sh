@@ -10,7 +10,7 @@ grep -q '^crashes noticed' first
 code=0
 "$PROGRAM" --nodes 1 2> err || code=$?
 [ "$code" = 2 ]
-grep -qF -- '--nodes must be at least 2' err
+grep -qF -- '--nodes must be 2 to 10000' err
 
 # A large cluster, with about two million heartbeats.
 "$PROGRAM" --nodes 200 --duration 50s --crash 7@20s --link 3-all:loss=30 > large
