@@ -20,3 +20,28 @@
 6. The report tells the truth: each crash is accounted for once for each node that was up to see
    it, and a suspicion is called false only if the peer was up.
 7. The same settings and seed give the same run.
+
+## Other rules
+- Every node starts at time 0 as incarnation 1. It sends a heartbeat when it starts or restarts, and
+  then once each interval. A run stops just before its duration is up.
+- A cluster has 2 to 10,000 nodes. Memory grows with the square of that, and 1,000 take over 600 MB.
+- Times are whole milliseconds, up to ten years. Finer or longer ones are refused.
+- Within one millisecond, restarts come first, and then crashes, sends, arrivals and checks. So a
+  heartbeat that arrives right on its deadline is in time.
+- Lost heartbeats make one long gap, which is how a lossy link earns patience.
+- A warm-up that's longer than the window ends when the window is full.
+- A node counts a peer's silence from its own start until it hears a heartbeat that counts.
+- The mean and the deviation are rounded down to a millisecond, and a score up to a hundredth.
+- Jitter and a copy's lag are uniform from 0 to their setting. Random uptimes and downtimes are
+  uniform from 1 ms to just under twice their mean.
+- A message that's on its way still arrives if its sender crashes. One that finds its receiver down
+  is dropped, and isn't counted as lost.
+- If several `--link` options cover a link, the last one wins for each setting that it names.
+- A scripted crash is refused if its node is already down or the run is over.
+- If a late heartbeat clears the suspicion of a crashed node, the crash is timed to the last
+  suspicion that began while the node was down.
+- Nodes that crash in the same millisecond aren't watchers of each other's crash.
+- A true suspicion that lingers after a restart isn't counted as false. A false one stops counting
+  when either end crashes.
+- `--show-links` shows a node that's down at the end as it was when it crashed.
+- A bad command line exits with 2.
