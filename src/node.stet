@@ -2,7 +2,8 @@
 // - sends its `next_heartbeat` to every peer, once each interval
 // - passes it each heartbeat that arrives
 // - has it `check` a peer when that peer's `deadline` comes
-import ./peer { Peer, Stamp, Verdict, is_after, is_stale }
+import ./gaps
+import ./peer { Peer, Stamp, Verdict, has_same_history, is_after, is_stale }
 import ./suspicion { Score, Tuning }
 import ./units { Millis }
 
@@ -20,6 +21,9 @@ pub type Node {
   // By id. The node's own entry is never used.
   pub readonly peers: List<Peer>,
 }
+  claim every watched in @peers { watched.window.capacity == @tuning.window }
+  claim every method { @id == old @id and @tuning == old @tuning }
+
   // A node never forgets what it has heard, even when it restarts.
   claim every method {
     @peers.size == old @peers.size and every at in 0..@peers.size {
@@ -30,9 +34,21 @@ pub type Node {
   // Its own stamps never go back.
   claim every method { not is_after(old @last_sent, @last_sent) }
 
+// Whether a node that started at `start` has yet to hear from a peer, or to suspect it.
+pub spec fn is_unheard_since(watched: Peer, start: Int) -> Bool {
+  watched.silent_since == start
+    and watched.window.gaps.size == 0
+    and not watched.is_heard
+    and not watched.is_suspected
+}
+
 // A node of a cluster whose ids run from 0 to `cluster_size - 1`. It starts at time 0.
 pub fn Node.new(id: NodeId, cluster_size: Size, tuning: Tuning) -> Node {
   require id < cluster_size
+
+  claim result.id == id and result.tuning == tuning and result.peers.size == cluster_size
+  claim result.last_sent.incarnation == 1
+  claim every watched in result.peers { is_unheard_since(watched, 0) and watched.newest is none }
 
   Node { id, tuning, peers: List.filled(cluster_size, Peer(tuning, 0)) }
 }
@@ -41,6 +57,7 @@ pub fn Node.next_heartbeat(edit self) -> Heartbeat {
   claim result.sender == @id and result.stamp == @last_sent
   claim is_after(@last_sent, old @last_sent)
   claim @last_sent.incarnation == old @last_sent.incarnation
+  claim identical(self, Node { ..old self, last_sent: @last_sent })
 
   @last_sent.sequence += 1
   Heartbeat { sender: @id, stamp: @last_sent }
@@ -50,17 +67,29 @@ pub fn Node.receive(edit self, heartbeat: Heartbeat, now: Millis) -> Verdict {
   require heartbeat.sender != @id
 
   spec sender = heartbeat.sender
-  claim result.counts == not is_stale(heartbeat.stamp, (old @peers)[sender].newest)
-  claim is_stale(heartbeat.stamp, @peers[sender].newest)
-  claim if not result.counts { identical(self, old self) }
-
-  // The time across a restart, at either end, is never a gap.
   spec before = (old @peers)[sender]
+  claim result.counts == not is_stale(heartbeat.stamp, before.newest)
+  claim is_stale(heartbeat.stamp, @peers[sender].newest)
+
+  // A stale heartbeat changes nothing at all, and any other ends the silence and the suspicion.
+  claim if result.counts {
+    @peers[sender].newest == heartbeat.stamp
+      and @peers[sender].silent_since == now
+      and @peers[sender].is_heard
+      and not @peers[sender].is_suspected
+  } else {
+    identical(self, old self)
+  }
+
+  // The time across a restart, at either end, is never a gap, and any other silence that ends is.
   claim if not before.is_heard or before.newest?.incarnation != heartbeat.stamp.incarnation {
     identical(@peers[sender].window, before.window)
+  } else if result.counts {
+    gaps.is_with_gap(@peers[sender].window, before.window, now - before.silent_since)
   }
 
   // One peer's heartbeats say nothing about another.
+  claim @last_sent == old @last_sent
   claim every other in 0..@peers.size {
     if other != sender { identical(@peers[other], (old @peers)[other]) }
   }
@@ -77,7 +106,17 @@ pub fn Node.check(edit self, about: NodeId, now: Millis) -> Score? {
   spec before = (old @peers)[about]
   claim (result is not none)
     == (not before.is_suspected and before.score(@tuning, now) > @tuning.threshold)
-  claim if result is some(score) { score > @tuning.threshold and @peers[about].is_suspected }
+  claim if result is some(score) {
+    score == before.score(@tuning, now) and score > @tuning.threshold
+  }
+
+  // A check never ends a suspicion, and starting one is all that it can change.
+  claim @peers[about].is_suspected == (before.is_suspected or result is not none)
+  claim has_same_history(@peers[about], before)
+  claim @last_sent == old @last_sent
+  claim every other in 0..@peers.size {
+    if other != about { identical(@peers[other], (old @peers)[other]) }
+  }
 
   if not @peers[about].check(@tuning, now) { return none }
   @peers[about].score(@tuning, now)
@@ -87,8 +126,8 @@ pub fn Node.check(edit self, about: NodeId, now: Millis) -> Score? {
 // newest stamp.
 pub fn Node.restart(edit self, now: Millis) {
   claim @last_sent.incarnation == old @last_sent.incarnation + 1
-  claim every watched in @peers {
-    watched.window.gaps.size == 0 and not watched.is_heard and not watched.is_suspected
+  claim every at, watched in @peers {
+    is_unheard_since(watched, now) and watched.newest == (old @peers)[at].newest
   }
 
   @last_sent = Stamp { incarnation: @last_sent.incarnation + 1, sequence: 0 }

@@ -48,6 +48,11 @@ pub type Peer {
     if old @newest is some(known) { is_stale(known, @newest) }
   }
 
+// Whether they differ in nothing, except perhaps in being suspected.
+pub spec fn has_same_history(a: Peer, b: Peer) -> Bool {
+  identical(a, Peer { ..b, is_suspected: a.is_suspected })
+}
+
 pub fn Peer.new(tuning: Tuning, now: Millis) -> Peer {
   Peer { window: Window(tuning.window), silent_since: now }
 }
@@ -106,7 +111,7 @@ pub fn Peer.check(edit self, tuning: Tuning, now: Millis) -> Bool {
 
   claim @is_suspected == (old @is_suspected or (old self).score(tuning, now) > tuning.threshold)
   claim result == (@is_suspected and not old @is_suspected)
-  claim identical(self, Peer { ..old self, is_suspected: @is_suspected })
+  claim has_same_history(self, old self)
 
   if @is_suspected or now < @deadline(tuning) { return false }
   @is_suspected = true
