@@ -1,4 +1,6 @@
 // The recent gaps between one peer's heartbeats, and what they say about the next gap.
+part proofs/gaps
+
 import ./units { Millis, PositiveMillis }
 
 pub type GapCount = Int where 1 <= it <= 1_000_000
@@ -30,6 +32,33 @@ pub spec fn variance_of(gaps: [Millis]) -> Int {
 
 pub spec fn is_square_root(root: Int, n: Int) -> Bool { root * root <= n < (root + 1) * (root + 1) }
 
+// `count` gaps, of which some are `known`. Each of the rest has a mean and a deviation of `guess`.
+pub spec data Sample { known: List<Millis>, count: Int, guess: Int }
+
+// The recent gaps, and enough guesses to finish the warm-up or to fill the window.
+pub spec fn Window.sample(self, interval: Int, warm_up: Int) -> Sample {
+  Sample { known: @gaps.items(), count: max(@gaps.size, min(warm_up, @capacity)), guess: interval }
+}
+
+pub spec fn Sample.total(self) -> Int { @known.sum() + (@count - @known.size) * @guess }
+
+// The sum of the gaps' squared distances from their mean, to which each guess adds its own
+// variance. Every distance is multiplied by `count`, to keep it whole.
+pub spec fn Sample.scatter(self) -> Int {
+  guessed = squared(@count * @guess - @total()) + squared(@count * @guess)
+  @known.sum(gap => squared(@count * gap - @total())) + (@count - @known.size) * guessed
+}
+
+pub spec fn squared(n: Int) -> Int { n * n }
+
+// Whether it's the sample's mean and standard deviation, by their definitions.
+pub spec fn is_estimate_of(estimate: Estimate, sample: Sample) -> Bool {
+  n = sample.count
+  n > 0
+    and estimate.mean == sample.total() / n
+    and is_square_root(estimate.deviation, sample.scatter() / (n * n * n))
+}
+
 pub fn Window.new(capacity: GapCount) -> Window {
   claim result.capacity == capacity and result.gaps.size == 0
 
@@ -57,6 +86,9 @@ pub fn Window.add(edit self, gap: Millis) {
 }
 
 pub fn Window.estimate(self, prior: Prior) -> Estimate {
+  spec sample = @sample(prior.interval, prior.count)
+  claim is_estimate_of(result, sample)
+
   // With enough history, the estimate comes from the recent gaps alone.
   spec gaps = @gaps.items()
   claim if gaps.size >= min(prior.count, @capacity) {
@@ -64,6 +96,11 @@ pub fn Window.estimate(self, prior: Prior) -> Estimate {
   }
 
   assumed = max(min(prior.count, @capacity) - @gaps.size, 0)
+
+  proof variance_from_totals(sample)
+  prove @gaps.size + assumed == sample.count
+  prove @total + assumed * prior.interval == sample.total()
+  prove @total_of_squares + 2 * assumed * squared(prior.interval) == sample.total_of_squares()
 
   // A gap's mean square is its squared mean plus its variance, which is why it's doubled.
   estimate_from(
@@ -74,6 +111,12 @@ pub fn Window.estimate(self, prior: Prior) -> Estimate {
 }
 
 fn estimate_from(count: GapCount, total: Int, total_of_squares: i128) -> Estimate {
+  claim result.mean == total / count
+  claim is_square_root(
+    result.deviation,
+    (count * total_of_squares - squared(total)) / (count * count),
+  )
+
   variance = (count * total_of_squares - square(total)) / square(count)
   Estimate { mean: total / count, deviation: square_root(variance) }
 }

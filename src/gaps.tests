@@ -47,3 +47,31 @@ test "the estimate matches the textbook formulas" (
   expect F64(estimate.mean) == mean.floor()
   expect F64(estimate.deviation) == deviation.round_to(8).floor()
 }
+
+type WarmUp = Int where 1 <= it <= 8
+type Interval = Int where 1 <= it <= 5000
+
+// A gap that's 0 or two intervals, at even odds, has a mean and a deviation of one interval. So a
+// guess goes in as that pair, and a real gap goes in twice to weigh the same.
+test "during the warm-up, the estimate matches a list that's padded with guesses" (
+  capacity: Capacity,
+  warm_up: WarmUp,
+  interval: Interval,
+  seen: List<u16>,
+) {
+  var window = Window(capacity)
+  for count in 0..=seen.size {
+    var padded = seen[..count].last_items(capacity).flat_map(gap => [F64(gap)] + [F64(gap)])
+    while padded.size < 2 * min(warm_up, capacity) { padded.extend([0.0, F64(2 * interval)]) }
+    expect window.estimate(Prior { interval, count: warm_up }) == textbook_estimate(padded)
+    if seen.get(count) is some(gap) { window.add(gap) }
+  }
+}
+
+fn textbook_estimate(gaps: [F64]) -> Estimate {
+  mean = gaps.sum() / F64(gaps.size)
+  deviation = (gaps.sum(gap => (gap - mean) * (gap - mean)) / F64(gaps.size)).sqrt()
+  Estimate { mean: rounded_down(mean), deviation: rounded_down(deviation.round_to(8)) }
+}
+
+fn rounded_down(time: F64) -> Millis { time.floor().to_int() else panic("the gaps are small") }
