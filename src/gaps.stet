@@ -1,7 +1,7 @@
 // The recent gaps between one peer's heartbeats, and what they say about the next gap.
 part proofs/gaps
 
-import ./units { Millis, PositiveMillis }
+import ./units { Millis, PositiveMillis, max_time }
 
 pub type GapCount = Int where 1 <= it <= 1_000_000
 
@@ -73,6 +73,7 @@ pub spec fn is_with_gap(after: Window, before: Window, gap: Int) -> Bool {
 }
 
 pub fn Window.add(edit self, gap: Millis) {
+  claim never panics
   claim is_with_gap(self, old self, gap)
 
   if @gaps.size == @capacity and @gaps.pop_front() is some(oldest) {
@@ -80,12 +81,16 @@ pub fn Window.add(edit self, gap: Millis) {
     @total_of_squares -= square(oldest)
   }
 
+  proof totals_are_bounded(@gaps.items(), max_time)
   @gaps.push_back(gap)
   @total += gap
   @total_of_squares += square(gap)
 }
 
 pub fn Window.estimate(self, prior: Prior) -> Estimate {
+  claim never panics
+  claim terminates
+
   spec sample = @sample(prior.interval, prior.count)
   claim is_estimate_of(result, sample)
 
@@ -97,6 +102,7 @@ pub fn Window.estimate(self, prior: Prior) -> Estimate {
 
   assumed = max(min(prior.count, @capacity) - @gaps.size, 0)
 
+  proof sample_is_bounded(sample, max_time)
   proof variance_from_totals(sample)
   prove @gaps.size + assumed == sample.count
   prove @total + assumed * prior.interval == sample.total()
@@ -111,23 +117,38 @@ pub fn Window.estimate(self, prior: Prior) -> Estimate {
 }
 
 fn estimate_from(count: GapCount, total: Int, total_of_squares: i128) -> Estimate {
+  proved require 0 <= total <= count * max_time
+  proved require total_of_squares <= 2 * max_time * total
+  proved require count * total_of_squares >= squared(total)
+
+  claim never panics
   claim result.mean == total / count
   claim is_square_root(
     result.deviation,
     (count * total_of_squares - squared(total)) / (count * count),
   )
 
+  proof variance_is_bounded(count, total, total_of_squares, max_time)
   variance = (count * total_of_squares - square(total)) / square(count)
   Estimate { mean: total / count, deviation: square_root(variance) }
 }
 
 fn square(n: Int) -> i128 { i128(n) * n }
 
+const root_limit = 1 << 56
+
 fn square_root(n: i128) -> Size {
-  require n >= 0
+  require 0 <= n < square(root_limit)
   claim is_square_root(result, n)
 
   if Int.of(n) is some(small) { return small.isqrt() }
-  even = 2 * square_root(n / 4)
-  if square(even + 1) <= n { even + 1 } else { even }
+  var low: Size = 0, high: Size = root_limit
+  while high - low > 1 {
+    invariant low < high and squared(low) <= n < squared(high)
+
+    middle = (low + high) / 2
+    if square(middle) <= n { low = middle } else { high = middle }
+  }
+
+  low
 }

@@ -75,3 +75,8 @@ fn textbook_estimate(gaps: [F64]) -> Estimate {
 }
 
 fn rounded_down(time: F64) -> Millis { time.floor().to_int() else panic("the gaps are small") }
+
+test "a square root is exact on both sides of the largest Int" {
+  root = each(3_037_000_499, 3_037_000_500, max_time, root_limit - 1)
+  expect square_root(square(root)) == root and square_root(square(root) - 1) == root - 1
+}

@@ -46,6 +46,7 @@ pub spec fn is_unheard_since(watched: Peer, start: Int) -> Bool {
 pub fn Node.new(id: NodeId, cluster_size: Size, tuning: Tuning) -> Node {
   require id < cluster_size
 
+  claim never panics
   claim result.id == id and result.tuning == tuning and result.peers.size == cluster_size
   claim result.last_sent.incarnation == 1
   claim every watched in result.peers { is_unheard_since(watched, 0) and watched.newest is none }
@@ -53,7 +54,15 @@ pub fn Node.new(id: NodeId, cluster_size: Size, tuning: Tuning) -> Node {
   Node { id, tuning, peers: List.filled(cluster_size, Peer(tuning, 0)) }
 }
 
+// Whether `id` is another node of the cluster, whose silence had begun by `now`.
+fn Node.can_watch(self, id: NodeId, now: Millis) -> Bool {
+  id != @id and id < @peers.size and now >= @peers[id].silent_since
+}
+
 pub fn Node.next_heartbeat(edit self) -> Heartbeat {
+  require @last_sent.sequence < Int.max_value()
+
+  claim never panics
   claim result.sender == @id and result.stamp == @last_sent
   claim is_after(@last_sent, old @last_sent)
   claim @last_sent.incarnation == old @last_sent.incarnation
@@ -64,7 +73,9 @@ pub fn Node.next_heartbeat(edit self) -> Heartbeat {
 }
 
 pub fn Node.receive(edit self, heartbeat: Heartbeat, now: Millis) -> Verdict {
-  require heartbeat.sender != @id
+  require @can_watch(heartbeat.sender, now)
+
+  claim never panics
 
   spec sender = heartbeat.sender
   spec before = (old @peers)[sender]
@@ -97,11 +108,19 @@ pub fn Node.receive(edit self, heartbeat: Heartbeat, now: Millis) -> Verdict {
   @peers[heartbeat.sender].hear(heartbeat.stamp, now)
 }
 
-pub fn Node.deadline(self, about: NodeId) -> Int { @peers[about].deadline(@tuning) }
+pub fn Node.deadline(self, about: NodeId) -> Int {
+  require about < @peers.size
+
+  claim never panics
+
+  @peers[about].deadline(@tuning)
+}
 
 // Returns the peer's score if this check starts a suspicion.
 pub fn Node.check(edit self, about: NodeId, now: Millis) -> Score? {
-  require about != @id
+  require @can_watch(about, now)
+
+  claim never panics
 
   spec before = (old @peers)[about]
   claim (result is not none)
@@ -125,6 +144,9 @@ pub fn Node.check(edit self, about: NodeId, now: Millis) -> Score? {
 // Comes back from a crash, with only what's on stable storage: its own incarnation, and each peer's
 // newest stamp.
 pub fn Node.restart(edit self, now: Millis) {
+  require @last_sent.incarnation < Int.max_value()
+
+  claim never panics
   claim @last_sent.incarnation == old @last_sent.incarnation + 1
   claim every at, watched in @peers {
     is_unheard_since(watched, now) and watched.newest == (old @peers)[at].newest

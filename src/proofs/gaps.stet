@@ -1,4 +1,4 @@
-// Why a window's running totals give the variance.
+// Why a window's running totals give the variance, and can't overflow.
 part of gaps
 
 proof fn expand_squares(gaps: [Millis], scale: Int, center: Int) {
@@ -23,4 +23,30 @@ proof fn variance_from_totals(sample: Sample) {
   expand_squares(sample.known, n, sample.total())
   prove sample.scatter() == n * excess
   prove sample.scatter() >= 0
+}
+
+proof fn totals_are_bounded(gaps: [Millis], longest: Int) {
+  require every gap in gaps { gap <= longest }
+
+  claim 0 <= gaps.sum() <= gaps.size * longest
+  claim 0 <= sum_of_squares(gaps) <= longest * gaps.sum()
+}
+
+proof fn sample_is_bounded(sample: Sample, longest: Int) {
+  require sample.count >= sample.known.size, 0 <= sample.guess <= longest
+  require every gap in sample.known { gap <= longest }
+
+  claim 0 <= sample.total() <= sample.count * longest
+  claim 0 <= sample.total_of_squares() <= 2 * longest * sample.total()
+
+  totals_are_bounded(sample.known, longest)
+}
+
+proof fn variance_is_bounded(count: Int, total: Int, total_of_squares: Int, longest: Int) {
+  require count > 0, total_of_squares <= 2 * longest * total
+
+  claim (count * total_of_squares - squared(total)) / (count * count) <= squared(longest)
+
+  prove squared(count * longest - total) >= 0
+  prove count * total_of_squares - squared(total) <= squared(longest) * (count * count)
 }
