@@ -113,6 +113,15 @@ pub fn Node.deadline(self, about: NodeId) -> Int {
 
   claim never panics
 
+  // It's the first moment at which the score is above the threshold, and the score stays above.
+  spec watched = @peers[about]
+  claim result > watched.silent_since
+  claim every moment: Millis {
+    if moment >= watched.silent_since {
+      (watched.score(@tuning, moment) > @tuning.threshold) == (moment >= result)
+    }
+  }
+
   @peers[about].deadline(@tuning)
 }
 
@@ -125,6 +134,7 @@ pub fn Node.check(edit self, about: NodeId, now: Millis) -> Score? {
   spec before = (old @peers)[about]
   claim (result is not none)
     == (not before.is_suspected and before.score(@tuning, now) > @tuning.threshold)
+  claim (result is not none) == (not before.is_suspected and now >= (old self).deadline(about))
   claim if result is some(score) {
     score == before.score(@tuning, now) and score > @tuning.threshold
   }

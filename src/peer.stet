@@ -1,6 +1,6 @@
 // What one node knows about one peer, and the rules for which heartbeats count.
-import ./gaps { Estimate, Window }
-import ./suspicion { Score, Tuning }
+import ./gaps { Estimate, Sample, Window, is_estimate_of }
+import ./suspicion { Score, Tuning, is_score_of }
 import ./units { Millis }
 
 // What a heartbeat carries. The sequence number starts again with each incarnation.
@@ -57,10 +57,20 @@ pub fn Peer.new(tuning: Tuning, now: Millis) -> Peer {
   Peer { window: Window(tuning.window), silent_since: now }
 }
 
-pub fn Peer.estimate(self, tuning: Tuning) -> Estimate { @window.estimate(tuning.prior()) }
+pub spec fn Peer.sample(self, tuning: Tuning) -> Sample {
+  @window.sample(tuning.interval, tuning.warm_up)
+}
+
+pub fn Peer.estimate(self, tuning: Tuning) -> Estimate {
+  claim is_estimate_of(result, @sample(tuning))
+
+  @window.estimate(tuning.prior())
+}
 
 pub fn Peer.score(self, tuning: Tuning, now: Millis) -> Score {
   require now >= @silent_since
+
+  claim is_score_of(result, now - @silent_since, @estimate(tuning), tuning.margin)
 
   suspicion.score(now - @silent_since, @estimate(tuning), tuning.margin)
 }
@@ -68,6 +78,11 @@ pub fn Peer.score(self, tuning: Tuning, now: Millis) -> Score {
 // The first moment at which the score is above the threshold, if the silence lasts.
 pub fn Peer.deadline(self, tuning: Tuning) -> Int {
   claim result > @silent_since
+  claim every moment: Millis {
+    if moment >= @silent_since {
+      (@score(tuning, moment) > tuning.threshold) == (moment >= result)
+    }
+  }
 
   @silent_since + suspicion.patience(@estimate(tuning), tuning) + 1
 }

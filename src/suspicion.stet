@@ -20,15 +20,16 @@ pub data Tuning {
 
 pub fn Tuning.prior(self) -> Prior { Prior { interval: @interval, count: @warm_up } }
 
-// It's 0 until the silence outlasts the mean gap. It's rounded up, so that it passes a threshold
-// exactly when the unrounded score does.
+// A score is 0 until the silence outlasts the mean gap. It's rounded up, so that it passes a
+// threshold exactly when the unrounded score does.
+pub spec fn is_score_of(value: Score, silence: Int, usual: Estimate, margin: Int) -> Bool {
+  if silence <= usual.mean { return value == 0 }
+  spread = usual.deviation + margin
+  (value.units - 1) * spread < 100 * (silence - usual.mean) <= value.units * spread
+}
+
 pub fn score(silence: Millis, usual: Estimate, margin: PositiveMillis) -> Score {
-  spec spread = usual.deviation + margin
-  claim if silence <= usual.mean {
-    result == 0
-  } else {
-    (result.units - 1) * spread < 100 * (silence - usual.mean) <= result.units * spread
-  }
+  claim is_score_of(result, silence, usual, margin)
 
   lateness = max(silence - usual.mean, 0)
   Score.units((100 * lateness).ceil_div(usual.deviation + margin))
