@@ -51,12 +51,16 @@ pub spec fn Sample.scatter(self) -> Int {
 
 pub spec fn squared(n: Int) -> Int { n * n }
 
-// Whether it's the sample's mean and standard deviation, by their definitions.
+pub spec fn Sample.mean(self) -> Int {
+  if @count > 0 { @total() / @count } else { 0 }
+}
+
+pub spec fn Sample.variance(self) -> Int {
+  if @count > 0 { @scatter() / (@count * @count * @count) } else { 0 }
+}
+
 pub spec fn is_estimate_of(estimate: Estimate, sample: Sample) -> Bool {
-  n = sample.count
-  n > 0
-    and estimate.mean == sample.total() / n
-    and is_square_root(estimate.deviation, sample.scatter() / (n * n * n))
+  estimate.mean == sample.mean() and is_square_root(estimate.deviation, sample.variance())
 }
 
 pub fn Window.new(capacity: GapCount) -> Window {

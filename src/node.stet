@@ -2,6 +2,8 @@
 // - sends its `next_heartbeat` to every peer, once each interval
 // - passes it each heartbeat that arrives
 // - has it `check` a peer when that peer's `deadline` comes
+part proofs/node
+
 import ./gaps
 import ./peer { Peer, Stamp, Verdict, has_same_history, is_after, is_stale }
 import ./suspicion { Score, Tuning }

@@ -18,7 +18,7 @@ proof fn variance_from_totals(sample: Sample) {
   spec n = sample.count
   spec excess = n * sample.total_of_squares() - squared(sample.total())
   claim excess >= 0
-  claim sample.scatter() / (n * n * n) == excess / (n * n)
+  claim sample.variance() == excess / (n * n)
 
   expand_squares(sample.known, n, sample.total())
   prove sample.scatter() == n * excess
@@ -49,4 +49,42 @@ proof fn variance_is_bounded(count: Int, total: Int, total_of_squares: Int, long
 
   prove squared(count * longest - total) >= 0
   prove count * total_of_squares - squared(total) <= squared(longest) * (count * count)
+}
+
+pub proof fn guesses_alone(sample: Sample) {
+  require sample.known.size == 0, sample.count > 0
+
+  claim sample.mean() == sample.guess and sample.variance() == squared(sample.guess)
+
+  spec n = sample.count
+  prove sample.total() == n * sample.guess
+  prove sample.scatter() == squared(sample.guess) * (n * n * n)
+}
+
+pub proof fn mean_is_at_least(sample: Sample, shortest: Int) {
+  require sample.count > 0, sample.count >= sample.known.size
+  require every gap in sample.known { gap >= shortest }
+  require sample.count == sample.known.size or sample.guess >= shortest
+
+  claim sample.mean() >= shortest
+
+  prove sample.known.sum() >= sample.known.size * shortest
+  prove sample.total() >= sample.count * shortest
+}
+
+pub proof fn estimate_is_at_most(sample: Sample, longest: Int) {
+  require sample.count > 0, sample.count >= sample.known.size, 0 <= sample.guess <= longest
+  require every gap in sample.known { gap <= longest }
+
+  claim sample.mean() <= longest and sample.variance() <= squared(longest)
+
+  sample_is_bounded(sample, longest)
+  variance_from_totals(sample)
+  variance_is_bounded(sample.count, sample.total(), sample.total_of_squares(), longest)
+}
+
+pub proof fn root_is_at_least(root: Size, n: Int, bound: Size) {
+  require is_square_root(root, n)
+
+  claim (root >= bound) == (n >= squared(bound))
 }

@@ -1,0 +1,94 @@
+// How long a node waits for a peer, in terms of the gaps that it has seen from that peer.
+part of node
+
+// The longest silence that the node puts up with.
+spec fn Node.patience(self, about: NodeId) -> Int {
+  if about < @peers.size { @deadline(about) - @peers[about].silent_since - 1 } else { 0 }
+}
+
+pub proof fn only_a_peers_own_gaps_matter(one: Node, a: NodeId, other: Node, b: NodeId) {
+  require a < one.peers.size, b < other.peers.size, one.tuning == other.tuning
+  require one.peers[a].window.gaps.items() == other.peers[b].window.gaps.items()
+
+  claim one.patience(a) == other.patience(b)
+}
+
+pub proof fn erratic_peers_earn_patience(node: Node, steady: NodeId, erratic: NodeId) {
+  require steady < node.peers.size, erratic < node.peers.size
+
+  spec calm = node.peers[steady].sample(node.tuning)
+  spec wild = node.peers[erratic].sample(node.tuning)
+  claim if wild.mean() >= calm.mean() and wild.variance() >= calm.variance() {
+    node.patience(erratic) >= node.patience(steady)
+  }
+
+  // It's strictly more if their deviations differ once they're rounded down to a millisecond.
+  claim every deviation: Millis {
+    if wild.mean() >= calm.mean()
+        and calm.variance() < gaps.squared(deviation) <= wild.variance()
+        and node.tuning.threshold >= 1 {
+      node.patience(erratic) > node.patience(steady)
+    }
+  }
+
+  spec low = node.peers[steady].estimate(node.tuning)
+  spec high = node.peers[erratic].estimate(node.tuning)
+  gaps.root_is_at_least(high.deviation, wild.variance(), low.deviation)
+  prove every deviation: Millis {
+    if calm.variance() < gaps.squared(deviation) <= wild.variance() {
+      low.deviation < high.deviation
+    }
+  } by {
+    gaps.root_is_at_least(low.deviation, calm.variance(), deviation)
+    gaps.root_is_at_least(high.deviation, wild.variance(), deviation)
+  }
+
+  prove node.patience(steady) == suspicion.patience(low, node.tuning)
+  prove node.patience(erratic) == suspicion.patience(high, node.tuning)
+  if high.mean >= low.mean and high.deviation > low.deviation {
+    suspicion.erratic_links_earn_patience(low, high, node.tuning)
+  }
+}
+
+// Whatever the threshold, a peer that's no later than it has ever lately been is left in peace.
+pub proof fn a_punctual_peer_is_never_suspected(node: Node, about: NodeId, silence: Millis) {
+  require about < node.peers.size
+
+  spec recent = node.peers[about].window.gaps.items()
+  spec is_warm = recent.size >= min(node.tuning.warm_up, node.tuning.window)
+  claim if (every gap in recent { silence <= gap })
+      and (is_warm or silence <= node.tuning.interval) {
+    node.patience(about) >= silence
+  } by {
+    gaps.mean_is_at_least(node.peers[about].sample(node.tuning), silence)
+  }
+}
+
+// No history earns a peer endless patience.
+pub proof fn a_silent_peer_is_suspected_in_time(node: Node, about: NodeId, longest: Millis) {
+  require about < node.peers.size, node.tuning.interval <= longest
+  require every gap in node.peers[about].window.gaps { gap <= longest }
+
+  spec tuning = node.tuning
+  claim node.patience(about) <= longest + tuning.threshold.units * (longest + tuning.margin) / 100
+
+  spec sample = node.peers[about].sample(tuning)
+  spec usual = node.peers[about].estimate(tuning)
+  gaps.estimate_is_at_most(sample, longest)
+  gaps.root_is_at_least(usual.deviation, sample.variance(), longest + 1)
+  prove usual.deviation <= longest
+}
+
+pub proof fn a_peer_with_no_gaps_gets_the_guess(node: Node, about: NodeId) {
+  require about < node.peers.size, node.peers[about].window.gaps.size == 0
+
+  spec tuning = node.tuning
+  claim node.patience(about)
+    == tuning.interval + tuning.threshold.units * (tuning.interval + tuning.margin) / 100
+
+  gaps.guesses_alone(node.peers[about].sample(tuning))
+  spec usual = node.peers[about].estimate(tuning)
+  gaps.root_is_at_least(usual.deviation, gaps.squared(tuning.interval), tuning.interval)
+  gaps.root_is_at_least(usual.deviation, gaps.squared(tuning.interval), tuning.interval + 1)
+  prove usual.deviation == tuning.interval
+}
