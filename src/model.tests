@@ -2,9 +2,9 @@
 // score afresh from a log of arrivals. It shares only its inputs with the real one: the outages,
 // and the fate of each message.
 import ./cluster { Event, Scenario }
-import ./network { Conditions, Network }
-import ./outages { Plan }
-import ./suspicion { Score, Tuning }
+import ./drawn { Setup }
+import ./network
+import ./suspicion { Tuning }
 
 data Message { due: Int, sender: Int, receiver: Int, incarnation: Int, sequence: Int }
 data Process { is_up: Bool = true, incarnation: Int = 1, started: Int = 0 }
@@ -65,8 +65,10 @@ fn modeled_opinions(scenario: Scenario, tuning: Tuning) -> List<Opinion> {
         process = Process { incarnation: process.incarnation + 1, started: now }
         suspected.retain(((watcher, _)) => watcher != outage.node)
       }
+    }
 
-      if outage.start == now { process.is_up = false }
+    for outage in outages {
+      if outage.start == now { processes[outage.node].is_up = false }
     }
 
     for (sender, receiver), edit link in links {
@@ -113,48 +115,12 @@ fn modeled_opinions(scenario: Scenario, tuning: Tuning) -> List<Opinion> {
   opinions
 }
 
-type Small = Int where 1 <= it <= 12
-type Tenths = Int where 0 <= it <= 10
-
-data Trial {
-  seed: Int,
-  loss: Tenths,
-  repeat: Tenths,
-  delay: Tenths,
-  jitter: Tenths,
-  uptime: Small,
-  downtime: Small,
-  interval: Small,
-  threshold: Tenths,
-  margin: Small,
-  window: Small,
-  warm_up: Small,
-}
-
-fn Trial.scenario(self) -> Scenario {
-  conditions = Conditions {
-    loss: network.Percent(10 * @loss),
-    repeat: network.Percent(10 * @repeat),
-    delay: @delay,
-    jitter: 3 * @jitter,
-    repeat_delay: 60,
-  }
-
-  plan = Plan.random(15 * @uptime, 3 * @downtime)
-  Scenario { seed: @seed, size: 3, duration: 300, network: Network { conditions }, plan }
-}
-
-fn Trial.tuning(self) -> Tuning {
-  threshold = Score.units(35 * @threshold)
-  Tuning { interval: @interval, threshold, margin: @margin, window: @window, warm_up: @warm_up }
-}
-
-test "every suspicion starts and ends when the model says" (trial: Trial) {
+test "every suspicion starts and ends when the model says" (setup: Setup) {
   var opinions = List<Opinion>()
-  _ = cluster.run(trial.scenario(), trial.tuning(), (at, event) => {
+  _ = cluster.run(setup.scenario(), setup.tuning(), (at, event) => {
     if event is :suspected(watcher, about, _) { opinions.push((at, watcher, about, true)) }
     if event is :cleared(watcher, about) { opinions.push((at, watcher, about, false)) }
   })
 
-  expect opinions.sorted() == modeled_opinions(trial.scenario(), trial.tuning())
+  expect opinions.sorted() == modeled_opinions(setup.scenario(), setup.tuning())
 }
