@@ -1,10 +1,11 @@
 // A slow, obvious version of a whole run. It steps through every millisecond, and works out each
 // score afresh from a log of arrivals. It shares only its inputs with the real one: the outages,
 // and the fate of each message.
-import ./cluster { Event, Scenario }
+import ./cluster { Scenario }
 import ./drawn { Setup }
 import ./network
 import ./suspicion { Tuning }
+import ./trial { Traffic }
 
 data Message { due: Int, sender: Int, receiver: Int, incarnation: Int, sequence: Int }
 data Process { is_up: Bool = true, incarnation: Int = 1, started: Int = 0 }
@@ -12,11 +13,25 @@ data Process { is_up: Bool = true, incarnation: Int = 1, started: Int = 0 }
 // When a watcher started or stopped suspecting a peer: (time, watcher, peer, is suspected).
 type Opinion = (Int, Int, Int, Bool)
 
+data Modeled { opinions: List<Opinion>, traffic: Traffic }
+
 fn is_news(message: Message, log: [Message]) -> Bool {
   not log.any(known => {
     known.incarnation > message.incarnation
       or (known.incarnation == message.incarnation and known.sequence >= message.sequence)
   })
+}
+
+fn count_ignored(edit traffic: Traffic, message: Message, log: [Message]) {
+  if log.any(known => known.incarnation > message.incarnation) {
+    traffic.superseded += 1
+  } else if log.any(known => {
+    known.incarnation == message.incarnation and known.sequence > message.sequence
+  }) {
+    traffic.outdated += 1
+  } else {
+    traffic.repeated += 1
+  }
 }
 
 fn is_suspicious(log: [Message], started: Int, now: Int, tuning: Tuning) -> Bool {
@@ -44,7 +59,7 @@ fn is_suspicious(log: [Message], started: Int, now: Int, tuning: Tuning) -> Bool
   100 * (silence - total / n) > tuning.threshold.units * (deviation + tuning.margin)
 }
 
-fn modeled_opinions(scenario: Scenario, tuning: Tuning) -> List<Opinion> {
+fn modeled_run(scenario: Scenario, tuning: Tuning) -> Modeled {
   outages = scenario.plan.outages(scenario.seed, scenario.size, scenario.duration)
   var links = Map<(Int, Int), network.Link>()
   var logs = Map<(Int, Int), List<Message>>(), suspected = Set<(Int, Int)>()
@@ -57,7 +72,7 @@ fn modeled_opinions(scenario: Scenario, tuning: Tuning) -> List<Opinion> {
   }
 
   var processes = List.filled(scenario.size, Process {})
-  var messages = List<Message>(), opinions = List<Opinion>()
+  var messages = List<Message>(), opinions = List<Opinion>(), traffic = Traffic {}
   for now in 0..scenario.duration {
     for outage in outages {
       edit process = processes[outage.node]
@@ -81,6 +96,9 @@ fn modeled_opinions(scenario: Scenario, tuning: Tuning) -> List<Opinion> {
         :repeated(first, second) => [first, second]
       }
 
+      traffic.sent += 1
+      if delays.size == 0 { traffic.lost += 1 }
+      if delays.size == 2 { traffic.copied += 1 }
       for delay in delays {
         messages.push(Message {
           due: now + delay,
@@ -96,7 +114,11 @@ fn modeled_opinions(scenario: Scenario, tuning: Tuning) -> List<Opinion> {
       if not processes[watcher].is_up { continue }
       for message in messages {
         if (message.due, message.receiver, message.sender) != (now, watcher, about) { continue }
-        if is_news(message, log) { log.push(message) }
+        if is_news(message, log) {
+          log.push(message)
+        } else {
+          count_ignored(edit traffic, message, log)
+        }
       }
 
       is_suspected = is_suspicious(log, processes[watcher].started, now, tuning)
@@ -112,15 +134,17 @@ fn modeled_opinions(scenario: Scenario, tuning: Tuning) -> List<Opinion> {
     messages.retain(message => message.due > now)
   }
 
-  opinions
+  Modeled { opinions, traffic }
 }
 
-test "every suspicion starts and ends when the model says" (setup: Setup) {
+test "every suspicion starts and ends when the model says, and the traffic matches" (setup: Setup) {
   var opinions = List<Opinion>()
-  _ = cluster.run(setup.scenario(), setup.tuning(), (at, event) => {
+  real = trial.run(setup.scenario(), setup.tuning(), (at, event) => {
     if event is :suspected(watcher, about, _) { opinions.push((at, watcher, about, true)) }
     if event is :cleared(watcher, about) { opinions.push((at, watcher, about, false)) }
   })
 
-  expect opinions.sorted() == modeled_opinions(setup.scenario(), setup.tuning())
+  modeled = modeled_run(setup.scenario(), setup.tuning())
+  expect opinions.sorted() == modeled.opinions
+  expect real.traffic == modeled.traffic
 }
