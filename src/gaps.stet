@@ -110,7 +110,6 @@ pub fn Window.estimate(self, prior: Prior) -> Estimate {
   proof variance_from_totals(sample)
   prove @gaps.size + assumed == sample.count
   prove @total + assumed * prior.interval == sample.total()
-  prove @total_of_squares + 2 * assumed * squared(prior.interval) == sample.total_of_squares()
 
   // A gap's mean square is its squared mean plus its variance, which is why it's doubled.
   estimate_from(
@@ -148,7 +147,8 @@ fn square_root(n: i128) -> Size {
   if Int.of(n) is some(small) { return small.isqrt() }
   var low: Size = 0, high: Size = root_limit
   while high - low > 1 {
-    invariant low < high and squared(low) <= n < squared(high)
+    // The root is at least `low`, and less than `high`.
+    invariant squared(low) <= n < squared(high)
 
     middle = (low + high) / 2
     if square(middle) <= n { low = middle } else { high = middle }

@@ -108,12 +108,7 @@ pub fn Scorecard.finish(take self, end: Millis) -> Results {
   @add_healthy_time(end)
   spec before = self
   for watcher in 0..@views.size {
-    invariant @views.size == before.views.size
-    invariant every other in 0..watcher { open_crashes(@views[other]) == 0 }
     invariant every other in watcher..@views.size { @views[other] == before.views[other] }
-    invariant if every row in before.views { crashes_at(row, end) == 0 } {
-      @accounted() == before.accounted()
-    }
 
     @stop_watching(watcher, end)
   }

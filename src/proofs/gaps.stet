@@ -48,7 +48,6 @@ proof fn variance_is_bounded(count: Int, total: Int, total_of_squares: Int, long
   claim (count * total_of_squares - squared(total)) / (count * count) <= squared(longest)
 
   prove squared(count * longest - total) >= 0
-  prove count * total_of_squares - squared(total) <= squared(longest) * (count * count)
 }
 
 pub proof fn guesses_alone(sample: Sample) {
@@ -57,7 +56,6 @@ pub proof fn guesses_alone(sample: Sample) {
   claim sample.mean() == sample.guess and sample.variance() == squared(sample.guess)
 
   spec n = sample.count
-  prove sample.total() == n * sample.guess
   prove sample.scatter() == squared(sample.guess) * (n * n * n)
 }
 
@@ -67,9 +65,6 @@ pub proof fn mean_is_at_least(sample: Sample, shortest: Int) {
   require sample.count == sample.known.size or sample.guess >= shortest
 
   claim sample.mean() >= shortest
-
-  prove sample.known.sum() >= sample.known.size * shortest
-  prove sample.total() >= sample.count * shortest
 }
 
 pub proof fn estimate_is_at_most(sample: Sample, longest: Int) {

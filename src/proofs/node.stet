@@ -40,7 +40,6 @@ pub proof fn erratic_peers_earn_patience(node: Node, steady: NodeId, erratic: No
     }
   } by {
     gaps.root_is_at_least(low.deviation, calm.variance(), deviation)
-    gaps.root_is_at_least(high.deviation, wild.variance(), deviation)
   }
 
   prove node.patience(steady) == suspicion.patience(low, node.tuning)
@@ -89,6 +88,5 @@ pub proof fn a_peer_with_no_gaps_gets_the_guess(node: Node, about: NodeId) {
   gaps.guesses_alone(node.peers[about].sample(tuning))
   spec usual = node.peers[about].estimate(tuning)
   gaps.root_is_at_least(usual.deviation, gaps.squared(tuning.interval), tuning.interval)
-  gaps.root_is_at_least(usual.deviation, gaps.squared(tuning.interval), tuning.interval + 1)
   prove usual.deviation == tuning.interval
 }
