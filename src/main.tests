@@ -78,6 +78,8 @@ test "crashes that can't happen are refused" with scenarios {
     expect run_command("--crash 1@1s --no-crashes") == refusal("--crash can't go with --no-crashes")
     expect run_command("--crash 1@1s --downtime 5s")
       == refusal("--uptime and --downtime are only for random crashes")
+    expect run_command("--no-crashes --uptime 5s")
+      == refusal("--uptime and --downtime are only for random crashes")
     expect run_command("--crash soon")
       == refusal("--crash must be NODE@TIME or NODE@TIME+DOWNTIME, such as 2@90s+15s")
   })
@@ -89,6 +91,8 @@ test "a link can have its own conditions" with scenarios {
     expect output.contains("360 sent, 120 lost") and row(output, "healthy nodes suspected") == ["2"]
     expect run_command("--link 0-5:delay=1s")
       == refusal(`--link "0-5:delay=1s": the nodes are 0 to 4`)
+    expect run_command("--link 5-all:delay=1s")
+      == refusal(`--link "5-all:delay=1s": the nodes are 0 to 4`)
     expect run_command("--link 1-1:delay=1s")
       == refusal(`--link "1-1:delay=1s": a node has no link to itself`)
   })
@@ -164,5 +168,48 @@ test "a false suspicion is listed under the link that it was about" with scenari
     output = output_of("{perfect} --nodes 2 --no-crashes --link 1-0:loss=100 --show-links")
     expect row(output, "1   0") == ["0", "1.000s", "1.000s", "10.600s", "1"]
     expect row(output, "0   1").last() == "0"
+  })
+}
+
+test "each threshold has its own table of links, where a dead node is as it was when it crashed"
+    with scenarios {
+  with_tool(() => {
+    // Node 1 crashes with one gap of 1s, and the nine guesses have a deviation of 1s each.
+    arguments = "{perfect} --nodes 2 --duration 1m --crash 1@1.5s --show-links"
+    output = output_of("{arguments} --threshold 1 --threshold 2")
+    (first, some(second)) =
+      output.cut_text("links at threshold 2.00") else panic("it has two tables")
+    expect row(first, "0   1") == ["1", "1.000s", "0.948s", "2.148s", "0"]
+    expect row(second, "0   1") == ["1", "1.000s", "0.948s", "3.296s", "0"]
+  })
+}
+
+test "the table of links shows the gaps that were seen, and not the interval" with scenarios {
+  with_tool(() => {
+    // With half of the heartbeats lost, a gap is two intervals on average.
+    output =
+      output_of("{perfect} --nodes 2 --no-crashes --link 1-0:loss=50 --window 1000 --show-links")
+    mean = row(output, "1   0")[1].trim_suffix("s").to_float() else panic("it's in seconds")
+    expect 1.8 < mean < 2.2
+  })
+}
+
+test "a trace of a perfect network has each send and each arrival" with scenarios {
+  with_tool(() => {
+    output = output_of("{perfect} --nodes 2 --duration 1s --no-crashes --trace messages")
+    expect output.lines()[1..6] == [
+      "    0.000s  node 0 sends #1.1 to 1",
+      "    0.000s  node 1 sends #1.1 to 0",
+      "    0.010s  node 1 gets #1.1 from 0",
+      "    0.010s  node 0 gets #1.1 from 1",
+      "",
+    ]
+  })
+}
+
+test "the margin is a fifth of the interval, rounded up, unless it's given" with scenarios {
+  with_tool(() => {
+    expect output_of("--duration 1s --interval 11ms").contains(" --margin 3ms ")
+    expect output_of("--duration 1s --interval 11ms --margin 7ms").contains(" --margin 7ms ")
   })
 }

@@ -65,3 +65,18 @@ test "what an override's text may be" {
   expect Override.read(each("", "0-1", "0-1:", "0:loss=1", "x-1:loss=1", "0-1:loss=1,")) is none
   expect Override.read(each("0-1:loss=101", "0-1:loss", "0-1:delay=-1s", "0-1:speed=1")) is none
 }
+
+test "no two seeds or links share their draws" {
+  network = Network { conditions: Conditions { jitter: 1_000_000 } }
+  var seen = Set<List<Size>>()
+  for seed in -10..10 {
+    for sender in 0..4 {
+      for receiver in 0..4 {
+        var link = network.link(seed, sender, receiver)
+        expect seen.add(
+          List.filled_by(4, _ => first_delay(link.transmit()) else panic("none is lost"))
+        )
+      }
+    }
+  }
+}

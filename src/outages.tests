@@ -34,3 +34,19 @@ test "what an outage's text may be" {
   expect Outage.read(each("", "2", "2@", "@1s", "-1@1s", "2@-1s", "2@1s+", "2@1s+0s", "2@1us"))
     is none
 }
+
+test "no two seeds or nodes share their crashes" {
+  var seen = Set<List<Millis>>()
+  for seed in -10..10 {
+    outages = Plan.random(1000, 100).outages(seed, 4, 10_000)
+    for node in 0..4 {
+      expect seen.add(outages.filter(each => each.node == node).map(each => each.start))
+    }
+  }
+}
+
+test "random outages go on to the run's last millisecond" {
+  plan = Plan.random(1, 1)  // Every uptime and downtime is then exactly 1 ms.
+  expect plan.outages(1, 1, 4) == [outage(0, 1, 1), outage(0, 3)]
+  expect plan.outages(1, 1, 5) == [outage(0, 1, 1), outage(0, 3, 1)]
+}

@@ -12,6 +12,12 @@ code=0
 [ "$code" = 2 ]
 grep -qF -- '--nodes must be 2 to 10000' err
 
+# A report that can't be written is an error.
+code=0
+"$PROGRAM" > /dev/full 2> err || code=$?
+[ "$code" = 1 ]
+grep -qF 'the output is incomplete' err
+
 # A large cluster, with about two million heartbeats.
 "$PROGRAM" --nodes 200 --duration 50s --crash 7@20s --link 3-all:loss=30 > large
 grep -q '^crashes noticed (once per watcher)  *199$' large
