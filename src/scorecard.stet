@@ -100,6 +100,8 @@ pub fn Scorecard.observe(edit self, now: Millis, event: Event) {
 }
 
 pub fn Scorecard.finish(take self, end: Millis) -> Results {
+  claim result.mistakes.by_link == (old @results).mistakes.by_link
+
   // Whatever is still open gets its outcome.
   claim if every row in old @views { crashes_at(row, end) == 0 } {
     result.detection.outcomes() == (old self).accounted()

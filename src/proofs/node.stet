@@ -49,7 +49,7 @@ pub proof fn erratic_peers_earn_patience(node: Node, steady: NodeId, erratic: No
   }
 }
 
-// Whatever the threshold, a peer that's no later than it has ever lately been is left in peace.
+// Whatever the threshold, a silence that's no longer than the shortest recent gap is put up with.
 pub proof fn a_punctual_peer_is_never_suspected(node: Node, about: NodeId, silence: Millis) {
   require about < node.peers.size
 
