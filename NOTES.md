@@ -32,10 +32,13 @@
 - A warm-up that's longer than the window ends when the window is full.
 - A node counts a peer's silence from its own start until it hears a heartbeat that counts.
 - The mean and the deviation are rounded down to a millisecond, and a score up to a hundredth.
+- The default margin is rounded up to a millisecond.
 - Jitter and a copy's lag are uniform from 0 to their setting. Random uptimes and downtimes are
   uniform from 1 ms to just under twice their mean.
 - A message that's on its way still arrives if its sender crashes. One that finds its receiver down
   is dropped, and isn't counted as lost.
+- A heartbeat is counted as delivered twice when the network copies it, even if its receiver is down
+  or the run is over before both arrive.
 - If several `--link` options cover a link, the last one wins for each setting that it names.
 - A scripted crash is refused if its node is already down or the run is over.
 - If a late heartbeat clears the suspicion of a crashed node, the crash is timed to the last
@@ -44,4 +47,4 @@
 - A true suspicion that lingers after a restart isn't counted as false. A false one stops counting
   when either end crashes.
 - `--show-links` shows a node that's down at the end as it was when it crashed.
-- A bad command line exits with 2.
+- A bad command line exits with 2, and output that can't be written with 1.

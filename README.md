@@ -61,28 +61,59 @@ all that the receiver has heard from that peer. A peer's restart keeps the link'
 
 ## What's proved
 
-These hold for every call that returns. That no call panics is only tested.
+**Each node**, for any settings and any history:
 
 - A repeated or outdated heartbeat, or one from an older incarnation, changes nothing in the node
   that gets it. What's stale stays stale, even after that node restarts. Any other heartbeat ends
   the silence and the suspicion, and leaves the other peers alone.
-- A gap is recorded only between two heartbeats of one incarnation, with no restart of the watcher
-  between them.
-- After the warm-up, the estimate is the mean and standard deviation of the most recent gaps.
-- The score follows the formula, and never falls as a silence grows. An estimate with a larger
-  deviation, and no smaller mean, gets at least as much patience, and more if the threshold is 1 or
-  higher.
-- When a node checks a peer, it starts to suspect it exactly if the score is above the threshold.
-- A run reads no clock, file or outside randomness.
+- A gap is recorded exactly when a heartbeat that counts follows one of the same incarnation, with no
+  restart of the watcher between them. A node that starts or restarts has no gaps and no suspicions,
+  and counts each silence from then.
+- A peer's estimate is the mean and standard deviation of its most recent gaps, along with the
+  guesses during the warm-up. Its score is the formula, on that estimate and that peer's silence,
+  and never falls as the silence grows.
+- Patience depends only on the settings and that peer's gaps. Gaps with no smaller mean and no
+  smaller variance, guesses included, earn at least as much. They earn more if their deviation is
+  larger in whole milliseconds and the threshold is 1 or higher.
+- A silence is put up with if it's no longer than the shortest recent gap, nor during the warm-up
+  than the interval. Patience is never more than `L + threshold * (L + margin)`, where L is the
+  longest recent gap or the interval, whichever is longer. With no gaps, it's just that, rounded down.
+- A peer's deadline is the first moment at which its score is above the threshold. A check starts a
+  suspicion exactly if the deadline has come and there isn't one already, reports that score, and
+  changes nothing else. Sending a heartbeat changes nothing about any peer.
+- None of a node's calls panics, if it's made as described under "What's checked as it runs".
+  Running out of memory isn't covered.
+
+**The scorecard**, for the events that it's given, and for calls that return:
+
+- A crash of a node that was up adds one to the outcomes for each node that's still up, and nodes
+  that crash together don't count for each other. No other event adds an outcome or loses one, and
+  the end of the run settles those that are open. Which outcome each gets is only tested.
+- A suspicion is counted as false, under its own link, exactly if its peer is up.
+
+**A run** reads no clock, file or outside randomness.
+
+## What's checked as it runs
+
+The program panics if the simulator breaks one of these. That it never does is only tested.
+
+- A node is only asked about another node of its cluster, at a time no earlier than the start of
+  that peer's silence, and its incarnation and sequence number stay within 64 bits.
+- Only a node that's up crashes.
 
 ## What's only tested
 
-- The estimate during the warm-up, that the formula is given the peer's own estimate and silence, and
-  that the simulator delivers each message and makes each check on time. Whole runs are compared
-  with a separate model that steps through every millisecond.
-- The network's rates, the random crashes, the report's numbers, the command line and the replay line.
+- That the simulator delivers each message and makes each check on time, and the counts of
+  heartbeats. Small drawn runs, some with crashes and restarts in the same millisecond, are compared
+  with a separate model that steps through every millisecond (src/model.tests).
+- Each crash's outcome and time to notice, the length of false suspicions, and the healthy time.
+  On the same kind of runs, they're worked out again from the plan of crashes (src/hindsight.tests).
+- The network's rates, the random crashes, the report's means, percentiles and rates, the command
+  line, and that the replay line repeats its run.
+- That nothing outside a node's rules panics.
 
 ## The code
 
 In src/, the rules that a node follows are in `gaps`, `suspicion`, `peer` and `node`. The simulation
 is `network`, `outages` and `cluster`, and `scorecard` and `trial` measure it. The rest is the command.
+src/proofs/ has the rules about patience, and the lemmas that they rest on.

@@ -63,7 +63,7 @@ pub proof fn a_punctual_peer_is_never_suspected(node: Node, about: NodeId, silen
   }
 }
 
-// No history earns a peer endless patience.
+// Whatever a peer's gaps were, the longest of them limits its patience.
 pub proof fn a_silent_peer_is_suspected_in_time(node: Node, about: NodeId, longest: Millis) {
   require about < node.peers.size, node.tuning.interval <= longest
   require every gap in node.peers[about].window.gaps { gap <= longest }
