@@ -66,9 +66,9 @@ all that the receiver has heard from that peer. A peer's restart keeps the link'
 - A repeated or outdated heartbeat, or one from an older incarnation, changes nothing in the node
   that gets it. What's stale stays stale, even after that node restarts. Any other heartbeat ends
   the silence and the suspicion, and leaves the other peers alone.
-- A gap is recorded exactly when a heartbeat that counts follows one of the same incarnation, with no
-  restart of the watcher between them. A node that starts or restarts has no gaps and no suspicions,
-  and counts each silence from then.
+- A gap is recorded exactly when a heartbeat that counts follows one of the same incarnation, with
+  no restart of the watcher between them. A node that starts or restarts has no gaps and no
+  suspicions, and counts each silence from then.
 - A peer's estimate is the mean and standard deviation of its most recent gaps, along with the
   guesses during the warm-up. Its score is the formula, on that estimate and that peer's silence,
   and never falls as the silence grows.
@@ -77,7 +77,8 @@ all that the receiver has heard from that peer. A peer's restart keeps the link'
   larger in whole milliseconds and the threshold is 1 or higher.
 - A silence is put up with if it's no longer than the shortest recent gap, nor during the warm-up
   than the interval. Patience is never more than `L + threshold * (L + margin)`, where L is the
-  longest recent gap or the interval, whichever is longer. With no gaps, it's just that, rounded down.
+  longest recent gap or the interval, whichever is longer. With no gaps it's exactly that, rounded
+  down to a millisecond.
 - A peer's deadline is the first moment at which its score is above the threshold. A check starts a
   suspicion exactly if the deadline has come and there isn't one already, reports that score, and
   changes nothing else. Sending a heartbeat changes nothing about any peer.
@@ -115,5 +116,5 @@ The program panics if the simulator breaks one of these. That it never does is o
 ## The code
 
 In src/, the rules that a node follows are in `gaps`, `suspicion`, `peer` and `node`. The simulation
-is `network`, `outages` and `cluster`, and `scorecard` and `trial` measure it. The rest is the command.
-src/proofs/ has the rules about patience, and the lemmas that they rest on.
+is `network`, `outages` and `cluster`, and `scorecard` and `trial` measure it. The rest is the
+command. src/proofs/ has the rules about patience, and the lemmas that they rest on.
