@@ -39,6 +39,15 @@ test "a network that loses everything leaves every peer suspected" with scenario
   })
 }
 
+test "a node that's back up but still suspected shows in the report" with scenarios {
+  with_tool(() => {
+    // Node 1 is never heard, so on one link of the two it's suspected for the last 45s of the 50s
+    // that it's up.
+    output = output_of("{perfect} --nodes 2 --duration 1m --link 1-0:loss=100 --crash 1@5s+10s")
+    expect output.contains(" 45.0000%\n")
+  })
+}
+
 test "settings that are out of range are refused" with scenarios {
   with_tool(() => {
     expect run_command("--nodes 1") == refusal("--nodes must be 2 to 10000")
