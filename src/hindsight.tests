@@ -4,8 +4,9 @@
 import ./cluster { Event, Scenario }
 import ./drawn { Setup }
 import ./outages { Outage }
+import ./report
 import ./scorecard { Detection, Mistakes }
-import ./trial
+import ./trial { Trial }
 
 data Suspicion { watcher: Int, about: Int, start: Int, end: Int }  // It's over at `end`.
 data History { size: Int, duration: Int, outages: List<Outage>, suspicions: List<Suspicion> = [] }
@@ -77,14 +78,48 @@ fn History.mistakes(self) -> Mistakes {
   mistakes
 }
 
-test "every outcome, time and false suspicion is what hindsight gives" (setup: Setup) {
+fn run_and_look_back(setup: Setup) -> (Trial, History) {
   var events = List<(Int, Event)>()
-  var results = trial.run(setup.scenario(), setup.tuning(), (at, event) => {
+  real = trial.run(setup.scenario(), setup.tuning(), (at, event) => {
     if event is :suspected(_, _, _) | :cleared(_, _) { events.push((at, event)) }
-  }).results
+  })
 
-  history = history_of(setup.scenario(), events)
+  (real, history_of(setup.scenario(), events))
+}
+
+test "every outcome, time and false suspicion is what hindsight gives" (setup: Setup) {
+  (real, history) = run_and_look_back(setup)
+  var results = copy real.results
   results.detection.noticed.sort()
   expect results.detection == history.detection()
   expect results.mistakes == history.mistakes()
+}
+
+// The milliseconds, added up over the links, in which a node that was up was under suspicion.
+fn History.time_suspected_while_up(self) -> Int {
+  var time = 0
+  for suspicion in @suspicions {
+    for at in suspicion.start..suspicion.end {
+      if @is_up(suspicion.about, at) { time += 1 }
+    }
+  }
+
+  time
+}
+
+// All of the report's shares of healthy time, added up. In a run this short, their four decimal
+// places give the exact number of milliseconds.
+fn time_shown(summary: Str, healthy_time: i128) -> F64 {
+  percents = summary.lines().filter_map(line => {
+    if not line.contains("share of healthy time") { return none }
+    (try (try line.words().last()).strip_suffix("%")).to_float()
+  })
+
+  (percents.sum() * F64(healthy_time) / 100.0).round()
+}
+
+test "the report shows all the time in which a live node was suspected" (setup: Setup) {
+  (real, history) = run_and_look_back(setup)
+  expect time_shown(report.summary(setup.scenario(), [real]), history.mistakes().healthy_time)
+    == F64(history.time_suspected_while_up())
 }
