@@ -18,7 +18,8 @@
 5. A peer is suspected as soon as its score passes the threshold, and never sooner. A peer that
    stays silent is suspected in the end, even if it was never heard.
 6. The report tells the truth: each crash is accounted for once for each node that was up to see
-   it, and a suspicion is called false only if the peer was up.
+   it, a suspicion is called false only if the peer was up, and all the time in which a live node
+   was suspected is shown.
 7. The same settings and seed give the same run.
 
 ## Other rules
@@ -44,7 +45,8 @@
 - If a late heartbeat clears the suspicion of a crashed node, the crash is timed to the last
   suspicion that began while the node was down.
 - Nodes that crash in the same millisecond aren't watchers of each other's crash.
-- A true suspicion that lingers after a restart isn't counted as false. A false one stops counting
-  when either end crashes.
+- A suspicion's time stops counting when either end crashes. If it outlasts the peer's restart, it
+  counts as "still suspected" from then, whether it was true or false, and even if it ends in that
+  same millisecond.
 - `--show-links` shows a node that's down at the end as it was when it crashed.
 - A bad command line exits with 2, and output that can't be written with 1.

@@ -25,6 +25,9 @@ Compare three thresholds on the same run, in which node 2's heartbeats are errat
       per link per hour                 118.2951  10.4315   0.2151
       mean length                         0.300s   0.333s   0.582s
       share of healthy time              0.9871%  0.0965%  0.0035%
+    still suspected after a restart          106      106      105
+      mean wait                           0.218s   0.218s   0.219s
+      added share of healthy time        0.0346%  0.0346%  0.0344%
 
     replay with: --nodes 5 --duration 1h0m0s --seed 1 ...
 
@@ -58,6 +61,9 @@ all that the receiver has heard from that peer. A peer's restart keeps the link'
   timed, so read the times together with the other three counts.
 - A healthy node is suspected if the suspicion starts while it's up. Its rate and its share of time
   are per one-way link, over the time that both ends were up.
+- A node that comes back is still suspected until it's heard. That's counted apart, once for each
+  watcher, since most of it is the wait for a first heartbeat. Add the two shares to get all the
+  time in which live nodes were suspected.
 
 ## What's proved
 
@@ -107,8 +113,9 @@ The program panics if the simulator breaks one of these. That it never does is o
 - That the simulator delivers each message and makes each check on time, and the counts of
   heartbeats. Small drawn runs, some with crashes and restarts in the same millisecond, are compared
   with a separate model that steps through every millisecond (src/model.tests).
-- Each crash's outcome and time to notice, the length of false suspicions, and the healthy time.
-  On the same kind of runs, they're worked out again from the plan of crashes (src/hindsight.tests).
+- Each crash's outcome and time to notice, the length of false suspicions, those that outlast a
+  restart, and the healthy time. On the same kind of runs, they're worked out again from the plan of
+  crashes (src/hindsight.tests).
 - The network's rates, the random crashes, the report's means, percentiles and rates, the command
   line, and that the replay line repeats its run.
 - That nothing outside a node's rules panics.

@@ -70,6 +70,18 @@ fn History.mistakes(self) -> Mistakes {
     mistakes.time += min(end, @up_until(about, start)) - start
   }
 
+  for outage in @outages {
+    back = @end_of(outage)
+    if back == @duration { continue }
+    for one in @suspicions {
+      if one.about != outage.node or not (one.start < back <= one.end) { continue }
+      mistakes.lingering += 1
+      if @is_up(one.about, back) {
+        mistakes.lingering_time += min(one.end, @up_until(one.about, back)) - back
+      }
+    }
+  }
+
   for at in 0..@duration {
     up = List.filled_by(@size, node => @is_up(node, at)).count(is_up => is_up)
     mistakes.healthy_time += up * (up - 1)

@@ -44,7 +44,10 @@ test "a node that's back up but still suspected shows in the report" with scenar
     // Node 1 is never heard, so on one link of the two it's suspected for the last 45s of the 50s
     // that it's up.
     output = output_of("{perfect} --nodes 2 --duration 1m --link 1-0:loss=100 --crash 1@5s+10s")
-    expect output.contains(" 45.0000%\n")
+    expect row(output, "healthy nodes suspected") == ["0"]
+    expect row(output, "still suspected after a restart") == ["1"]
+    expect row(output, "mean wait") == ["45.000s"]
+    expect row(output, "added share of healthy time") == ["45.0000%"]
   })
 }
 

@@ -52,6 +52,12 @@ fn measures(trial: Trial) -> List<(Text, Text)> {
     ("  per link per hour", ratio(i128(mistakes.count()) * 3_600_000, mistakes.healthy_time, "")),
     ("  mean length", mean_time(mistakes.time, mistakes.count())),
     ("  share of healthy time", ratio(100 * mistakes.time, mistakes.healthy_time, "%")),
+    ("still suspected after a restart", "{mistakes.lingering}"),
+    ("  mean wait", mean_time(mistakes.lingering_time, mistakes.lingering)),
+    (
+      "  added share of healthy time",
+      ratio(100 * mistakes.lingering_time, mistakes.healthy_time, "%"),
+    ),
   ]
 }
 

@@ -20,6 +20,8 @@ test "each measure is in its own row" {
   mistakes = Mistakes {
     by_link: Map.of_pairs([((0, 1), 2), ((1, 0), 9)]),
     time: 9000,
+    lingering: 13,
+    lingering_time: 27_000,
     healthy_time: 7_200_000,
   }
 
@@ -37,12 +39,15 @@ test "each measure is in its own row" {
     ("  per link per hour", "5.5000"),
     ("  mean length", "0.818s"),
     ("  share of healthy time", "0.1250%"),
+    ("still suspected after a restart", "13"),
+    ("  mean wait", "2.077s"),
+    ("  added share of healthy time", "0.3750%"),
   ]
 }
 
 test "a run with nothing to measure shows no times or rates" {
   expect measures_of(Results {}).map(((_, value)) => value).join(" ")
-    == "8.00 0 - - - - 0 0 0 0 - - -"
+    == "8.00 0 - - - - 0 0 0 0 - - - 0 - -"
 }
 
 test "a percentile is the least time that covers that share of them" (times: List<Millis>) {

@@ -16,10 +16,13 @@ pub spec fn Detection.outcomes(self) -> Int {
   @noticed.size + @already_suspected + @missed + @cut_short
 }
 
-// Suspicions that began while the peer was up. Times are added up over the links.
+// Suspicions of a peer that's up. One is false if it began while the peer was up, and lingers if it
+// outlasts the peer's restart. Times are added up over the links.
 pub data Mistakes {
-  by_link: Map<(NodeId, NodeId), Int> = Map(),  // by watcher, and then peer
+  by_link: Map<(NodeId, NodeId), Int> = Map(),  // the false ones, by watcher and then peer
   time: i128 = 0,                               // how long they lasted
+  lingering: Int = 0,                           // once for each restart that one outlasts
+  lingering_time: i128 = 0,                     // how long they lasted from then
   healthy_time: i128 = 0,                       // how long both ends were up
 }
 
@@ -31,8 +34,11 @@ pub data Results { detection: Detection = Detection {}, mistakes: Mistakes = Mis
 // clear a suspicion, so `noticed_at` is when the latest one began.
 type OpenCrash { at: Millis, noticed_at: Millis? = none }
 
+// A suspicion of a peer that's up, which has yet to end.
+type OpenMistake = false_since(Millis) | lingering_since(Millis)
+
 // One watcher's view of one peer.
-type View { is_suspected: Bool = false, wrong_since: Millis? = none, crash: OpenCrash? = none }
+type View { is_suspected: Bool = false, mistake: OpenMistake? = none, crash: OpenCrash? = none }
 
 pub type Scorecard {
   is_up: List<Bool>,
@@ -128,7 +134,7 @@ fn Scorecard.suspect(edit self, watcher: NodeId, about: NodeId, now: Millis) {
   view.is_suspected = true
   if edit view.crash is some(crash) { crash.noticed_at = now }
   if @is_up[about] {
-    view.wrong_since = now
+    view.mistake = :false_since(now)
     @results.mistakes.by_link.get_or_insert((watcher, about), 0) += 1
   }
 }
@@ -168,6 +174,10 @@ fn Scorecard.restart(edit self, id: NodeId, now: Millis) {
     invariant @accounted() == (old self).accounted()
 
     row[id].settle_crash(edit @results.detection, is_back: true)
+    if row[id].is_suspected {
+      row[id].mistake = :lingering_since(now)
+      @results.mistakes.lingering += 1
+    }
   }
 }
 
@@ -204,7 +214,11 @@ fn Scorecard.add_healthy_time(edit self, now: Millis) {
 }
 
 fn View.end_mistake(edit self, now: Millis, edit mistakes: Mistakes) {
-  if @wrong_since.take() is some(since) { mistakes.time += now - since }
+  mistake = @mistake.take() else return
+  match mistake {
+    :false_since(start) => mistakes.time += now - start
+    :lingering_since(start) => mistakes.lingering_time += now - start
+  }
 }
 
 fn View.settle_crash(edit self, edit detection: Detection, is_back: Bool) {

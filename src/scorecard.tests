@@ -14,10 +14,10 @@ const restart = Event.restarted(1, 2)
 const suspect = Event.suspected(0, 1, 9)
 const clear = Event.cleared(0, 1)
 
-test "a crash that's noticed is timed, and isn't a mistake even if the suspicion outlasts it" {
+test "a crash that's noticed is timed, and a suspicion that outlasts it lingers but isn't false" {
   expect judged([(100, crash), (130, suspect), (200, restart), (210, clear)]) == Results {
     detection: Detection { crashes: 1, noticed: [30] },
-    mistakes: Mistakes { healthy_time: 2 * 900 },
+    mistakes: Mistakes { lingering: 1, lingering_time: 10, healthy_time: 2 * 900 },
   }
 }
 
@@ -31,6 +31,20 @@ test "a false suspicion that turns true earns no credit, and stops being a mista
     detection: Detection { crashes: 1, already_suspected: 1 },
     mistakes: Mistakes { by_link: Map.of_pairs([((0, 1), 1)]), time: 40, healthy_time: 2 * 100 },
   }
+}
+
+test "a suspicion lingers after each restart, for as long as both ends are up" {
+  twice: List<(Millis, Event)> = [
+    (60, suspect),
+    (100, crash),
+    (200, restart),
+    (230, crash),
+    (300, restart),
+  ]
+  mistakes = judged(twice).mistakes
+  expect mistakes.count() == 1 and mistakes.time == 40
+  expect mistakes.lingering == 2 and mistakes.lingering_time == 30 + 700
+  expect judged(twice + [(305, :crashed(0))]).mistakes.lingering_time == 30 + 5
 }
 
 test "a crash is missed if the node is back first, and a suspicion after that is false" {
