@@ -67,6 +67,15 @@ test "settings that are out of range are refused" with scenarios {
   })
 }
 
+test "a time that's finer than a millisecond is refused wherever it's given" with scenarios {
+  with_tool(() => {
+    option = each("--jitter ", "--link 0-1:jitter=", "--crash 1@", "--crash 1@1s+")
+    expect run_command("--duration 2s {option}1000000ns").exit_code == 0
+    time = each("999ns", "1ms1ns", "1001us", "1.0000001s", "PT1.0000001S")
+    expect run_command("--duration 2s {option}{time}").exit_code == 2
+  })
+}
+
 const perfect = "--loss 0 --repeat 0 --delay 10ms --jitter 0s"
 
 test "scripted crashes on a perfect network" with scenarios {
