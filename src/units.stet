@@ -1,4 +1,5 @@
 // The simulation counts in whole milliseconds, so that a run is exactly the same on every machine.
+import cli
 import time
 
 // Ten years. It's only a limit so that sums of squared gaps can't overflow.
@@ -14,7 +15,15 @@ pub fn to_millis(duration: Duration) -> Millis? {
   Millis.of(duration.ms())
 }
 
-pub fn read_time(text: Str) -> Millis? { to_millis(try time.parse_duration(text)) }
+data TimeOption { length: Duration }
+
+TimeOption is cli.Cli
+
+// Reads part of an option as cli reads a whole one. `time.parse_duration` would round 999ns to 0s.
+pub fn read_time(text: Str) -> Millis? {
+  option = cli.parse<TimeOption>("heartbeat", ["--length={text}"]) catch _ { return none }
+  to_millis(option.length)
+}
 
 // Gives the form that the command line takes, such as 250ms or 1m30s.
 pub fn format_time(length: Millis) -> Text { time.format_duration(Duration.from_ms(length)) }
