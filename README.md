@@ -52,7 +52,9 @@ and a deviation of one interval. By default, a peer that was never heard gets 10
 to 2.6s as a perfect link proves itself.
 
 **Stale heartbeats.** A heartbeat counts only if its incarnation and sequence number are later than
-all that the receiver has heard from that peer. A peer's restart keeps the link's gaps and adds none.
+all that the receiver has heard from that peer. So a copy does count if its original came while the
+receiver was down, and nothing later has been heard. A peer's restart keeps the link's gaps and adds
+none.
 
 ## Reading the report
 
@@ -69,9 +71,9 @@ all that the receiver has heard from that peer. A peer's restart keeps the link'
 
 **Each node**, for any settings and any history:
 
-- A repeated or outdated heartbeat, or one from an older incarnation, changes nothing in the node
-  that gets it. What's stale stays stale, even after that node restarts. Any other heartbeat ends
-  the silence and the suspicion, and leaves the other peers alone.
+- A heartbeat changes nothing in a node that has already heard it, a later one or a newer
+  incarnation, even if that node has restarted since. Any other heartbeat ends the silence and the
+  suspicion, even if it's a copy or its sender has died, and leaves the other peers alone.
 - A gap is recorded exactly when a heartbeat that counts follows one of the same incarnation, with
   no restart of the watcher between them. A node that starts or restarts has no gaps and no
   suspicions, and counts each silence from then.
@@ -80,7 +82,8 @@ all that the receiver has heard from that peer. A peer's restart keeps the link'
   and never falls as the silence grows.
 - Patience depends only on the settings and that peer's gaps. Gaps with no smaller mean and no
   smaller variance, guesses included, earn at least as much. They earn more if their deviation is
-  larger in whole milliseconds and the threshold is 1 or higher.
+  larger in whole milliseconds and the threshold is 1 or higher. That an erratic link gives such
+  gaps is only tested, and with a window of one or two it may not.
 - A silence is put up with if it's no longer than the shortest recent gap, nor during the warm-up
   than the interval. Patience is never more than `L + threshold * (L + margin)`, where L is the
   longest recent gap or the interval, whichever is longer. With no gaps it's exactly that, rounded
@@ -96,7 +99,7 @@ all that the receiver has heard from that peer. A peer's restart keeps the link'
 - A crash of a node that was up adds one to the outcomes for each node that's still up, and nodes
   that crash together don't count for each other. No other event adds an outcome or loses one, and
   the end of the run settles those that are open. Which outcome each gets is only tested.
-- A suspicion is counted as false, under its own link, exactly if its peer is up.
+- A suspicion is counted as false, under its own link, exactly if its peer is up when it starts.
 
 **A run** reads no clock, file or outside randomness.
 
