@@ -1,4 +1,5 @@
 // Runs the nodes on the simulated network, jumping from one scheduled task to the next.
+import ./incidents { IncidentId, Incidents }
 import ./network { Fate, Link, Network }
 import ./node { Heartbeat, Node, NodeId }
 import ./outages { Plan }
@@ -16,9 +17,12 @@ pub data Scenario {
   duration: PositiveMillis,
   network: Network,
   plan: Plan,
+  incidents: Incidents = Incidents {},
 }
 
 pub type Event =
+  | started(IncidentId)
+  | ended(IncidentId)
   | crashed(NodeId)
   | restarted(NodeId, incarnation: Int)
   | sent(Heartbeat, receiver: NodeId, Fate)
@@ -27,6 +31,8 @@ pub type Event =
   | cleared(watcher: NodeId, about: NodeId)
 
 type Task =
+  | announce_end(IncidentId)
+  | announce_start(IncidentId)
   | restart(NodeId)
   | crash(NodeId)
   | send(NodeId, incarnation: Int)
@@ -37,11 +43,13 @@ type Task =
 // right on its deadline is in time.
 fn Task.rank(self) -> u8 {
   match self {
-    :restart(_) => 0
-    :crash(_) => 1
-    :send(_, _) => 2
-    :deliver(_, _) => 3
-    :check(_, _) => 4
+    :announce_end(_) => 0
+    :announce_start(_) => 1
+    :restart(_) => 2
+    :crash(_) => 3
+    :send(_, _) => 4
+    :deliver(_, _) => 5
+    :check(_, _) => 6
   }
 }
 
@@ -60,7 +68,7 @@ fn Agenda.add(edit self, at: Int, task: Task) {
 }
 
 type Host { node: Node, links: List<Link>, is_up: Bool = true }  // The links are by receiver.
-type Cluster { hosts: List<Host>, agenda: Agenda, now: Millis = 0 }
+type Cluster { hosts: List<Host>, incidents: Incidents, agenda: Agenda, now: Millis = 0 }
 
 // Passes each event to `observe` in order, with its time, and returns the nodes as they ended.
 pub fn run<E>(scenario: Scenario, tuning: Tuning, observe: fn(Millis, Event) fails E) -> List<Node>
@@ -83,13 +91,23 @@ fn Cluster.new(scenario: Scenario, tuning: Tuning) -> Cluster {
     ),
   })
 
-  var cluster = Cluster { hosts, agenda: Agenda { end: scenario.duration } }
+  var cluster = Cluster {
+    hosts,
+    incidents: scenario.incidents,
+    agenda: Agenda { end: scenario.duration },
+  }
+
   for id in 0..scenario.size { cluster.start(id) }
   for outage in scenario.plan.outages(scenario.seed, scenario.size, scenario.duration) {
     cluster.agenda.add(outage.start, :crash(outage.node))
     if outage.downtime is some(downtime) {
       cluster.agenda.add(outage.start + downtime, :restart(outage.node))
     }
+  }
+
+  for id, incident in scenario.incidents.all() {
+    cluster.agenda.add(incident.period().start, :announce_start(id))
+    cluster.agenda.add(incident.period().end(), :announce_end(id))
   }
 
   cluster
@@ -109,6 +127,8 @@ fn Cluster.set_timer(edit self, watcher: NodeId, about: NodeId) {
 
 fn Cluster.perform<E>(edit self, task: Task, emit: fn(Event) fails E) {
   match task {
+    :announce_end(incident) => emit(:ended(incident))
+    :announce_start(incident) => emit(:started(incident))
     :restart(id) => @restart(id, emit)
     :crash(id) => @crash(id, emit)
     :send(id, incarnation) => @send(id, incarnation, emit)
@@ -141,7 +161,7 @@ fn Cluster.send<E>(edit self, id: NodeId, incarnation: Int, emit: fn(Event) fail
   heartbeat = host.node.next_heartbeat()
   for receiver in 0..host.links.size {
     if receiver == id { continue }
-    fate = host.links[receiver].transmit()
+    fate = @incidents.transmit(edit host.links[receiver], id, receiver, @now)
     delivery = Task.deliver(heartbeat, receiver)
     match fate {
       :lost => {}

@@ -1,3 +1,4 @@
+import ./drawn { Setup }
 import ./network { Conditions }
 import ./outages { Outage }
 
@@ -82,4 +83,36 @@ test "repeating every message changes nothing that a watcher thinks" (seed: Int)
 fn opinions_of_node_0(scenario: Scenario) -> List<(Millis, Event)> {
   events = events_of(scenario, Tuning { ..tuning, threshold: 1 })
   events.filter(((_, event)) => event is :suspected(0, _, _) | :cleared(0, _))
+}
+
+fn sends_of(events: [(Millis, Event)]) -> List<(Millis, Heartbeat, NodeId, Fate)> {
+  events.filter_map(((at, event)) => {
+    :sent(heartbeat, receiver, fate) = event else return none
+    (at, heartbeat, receiver, fate)
+  })
+}
+
+test "a heartbeat that no incident covers fares just as it does without them" (setup: Setup) {
+  scenario = setup.scenario()
+  stormy_sends = sends_of(events_of(scenario, setup.tuning()))
+  calm_sends = sends_of(events_of(Scenario { ..scenario, incidents: Incidents {} }, setup.tuning()))
+  expect stormy_sends.size == calm_sends.size
+  for index, (at, heartbeat, receiver, _) in calm_sends {
+    is_covered = scenario.incidents.bursts.any(burst => {
+      burst.period.start <= at < burst.period.end()
+        and burst.override.covers(heartbeat.sender, receiver)
+    })
+
+    expect is_covered or stormy_sends[index] == calm_sends[index]
+  }
+}
+
+test "incidents leave the crashes alone" (setup: Setup) {
+  runs = [setup.scenario(), Scenario { ..setup.scenario(), incidents: Incidents {} }]
+  crashes = runs.map(scenario => {
+    events = events_of(scenario, setup.tuning())
+    events.filter(((_, event)) => event is :crashed(_) | :restarted(_, _))
+  })
+
+  expect crashes[0] == crashes[1]
 }

@@ -1,13 +1,15 @@
 // Small, stormy runs for tests to draw.
 import random
 import ./cluster { Scenario }
-import ./network { Conditions, Network }
+import ./incidents { Burst, Incidents, Period }
+import ./network { Change, Conditions, Network, Override }
 import ./outages { Outage, Plan }
 import ./suspicion { Score, Tuning }
 
 pub type Small = Int where 1 <= it <= 12
 pub type Tenths = Int where 0 <= it <= 10
 pub type Nodes = Int where 2 <= it <= 4
+pub type Few = Int where 0 <= it <= 4
 
 const duration = 300
 
@@ -22,6 +24,7 @@ pub data Setup {
   delay: Tenths,
   jitter: Tenths,
   crashes: Crashes,
+  bursts: Few,
   interval: Small,
   threshold: Tenths,
   margin: Small,
@@ -43,7 +46,44 @@ pub fn Setup.scenario(self) -> Scenario {
     :on_a_grid(step) => Plan.scripted(outages_on_a_grid(@seed, @size, 3 * step))
   }
 
-  Scenario { seed: @seed, size: @size, duration, network: Network { conditions }, plan }
+  network = Network { conditions }
+  Scenario { seed: @seed, size: @size, duration, network, plan, incidents: @incidents() }
+}
+
+// They fall on a grid too, which is that of the crashes if those have one.
+fn Setup.incidents(self) -> Incidents {
+  step = if @crashes is :on_a_grid(size) { 3 * size } else { 2 * @interval }
+  var rng = random.stream(@seed, 1 << 50)
+  Incidents {
+    bursts: List.filled_by(@bursts, _ => Burst {
+      override: some_override(edit rng, @size),
+      period: some_period(edit rng, step),
+    }),
+  }
+}
+
+// Half of them are crowded into the first few steps, so that they often touch and overlap.
+fn some_period(edit rng: random.Rng, step: Int) -> Period {
+  starts = if rng.below(2) == 0 { 8 } else { duration / step }
+  Period { start: step * rng.below(starts), length: step * rng.between(1, 5) }
+}
+
+fn some_override(edit rng: random.Rng, size: Nodes) -> Override {
+  sender = rng.below(size)
+  receiver = (sender + rng.between(1, size - 1)) % size
+  changes: List<Change> = [
+    :loss(network.Percent(50 * rng.below(3))),
+    :repeat(network.Percent(50 * rng.below(3))),
+    :delay(rng.below(40)),
+    :jitter(rng.below(40)),
+    :repeat_delay(rng.below(40)),
+  ]
+
+  Override {
+    sender: if rng.below(2) == 0 { sender } else { none },
+    receiver: if rng.below(2) == 0 { receiver } else { none },
+    changes: rng.sample(changes, rng.between(1, 3)),
+  }
 }
 
 pub fn Setup.tuning(self) -> Tuning {

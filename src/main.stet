@@ -19,8 +19,9 @@ fn run_trial(
 ) -> Trial {
   detail = trace else return trial.run(scenario, tuning, (_, _) => {})
   write("events at threshold {tuning.threshold}\n")
+  incidents = scenario.incidents.all()
   traced = trial.run(scenario, tuning, (now, event) => {
-    if detail.shows(event) { write(timeline.line(now, event)) }
+    if detail.shows(event) { write(timeline.line(now, event, incidents)) }
   })
 
   write("\n")

@@ -234,3 +234,40 @@ test "the margin is a fifth of the interval, rounded up, unless it's given" with
     expect output_of("--duration 1s --interval 11ms --margin 7ms").contains(" --margin 7ms ")
   })
 }
+
+test "a burst is traced ahead of all else in its millisecond, and ends the replay line"
+    with scenarios {
+  with_tool(() => {
+    bursts = "--burst 0-1:loss=100@2s+1m --burst 1-all:delay=5ms@1s+1s"
+    output = output_of("{bursts} {perfect} --nodes 2 --duration 3s --crash 1@2s --trace messages")
+    expect output.lines()[5..15] == [
+      "    1.000s  burst 1-all:delay=5ms@1s+1s starts",
+      "    1.000s  node 0 sends #1.2 to 1",
+      "    1.000s  node 1 sends #1.2 to 0",
+      "    1.005s  node 0 gets #1.2 from 1",
+      "    1.010s  node 1 gets #1.2 from 0",
+      "    2.000s  burst 1-all:delay=5ms@1s+1s ends",
+      "    2.000s  burst 0-1:loss=100.00@2s+1m0s starts",
+      "    2.000s  node 1 crashes",
+      "    2.000s  node 0 sends #1.3 to 1, which is lost",
+      "",
+    ]
+    expect output.ends_with(
+      " --crash 1@2s --burst 0-1:loss=100.00@2s+1m0s --burst 1-all:delay=5ms@1s+1s\n"
+    )
+  })
+}
+
+test "bursts that can't happen are refused" with scenarios {
+  with_tool(() => {
+    expect run_command("--burst 0-5:delay=1s@1s+1s")
+      == refusal(`--burst "0-5:delay=1s@1s+1s": the nodes are 0 to 4`)
+    expect run_command("--burst 1-1:delay=1s@1s+1s")
+      == refusal(`--burst "1-1:delay=1s@1s+1s": a node has no link to itself`)
+    expect run_command("--burst 0-1:delay=1s@1h+1s")
+      == refusal(`--burst "0-1:delay=1s@1h0m0s+1s": the run is over by then`)
+    expect run_command("--burst 0-1:delay=1s@1s{each("", "+0s")}") == refusal(
+      "--burst must be FROM-TO:NAME=VALUE,...@START+LENGTH with a length above 0, such as 2-all:loss=40@5m+1m"
+    )
+  })
+}

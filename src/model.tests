@@ -1,9 +1,11 @@
 // A slow, obvious version of a whole run. It steps through every millisecond, and works out each
 // score afresh from a log of arrivals. It shares only its inputs with the real one: the outages,
-// and the fate of each message.
+// the incidents, and the fate that a link draws for each message under the settings that it's
+// given.
 import ./cluster { Scenario }
 import ./drawn { Setup }
-import ./network
+import ./incidents { Period }
+import ./network { Change }
 import ./suspicion { Tuning }
 import ./trial { Traffic }
 
@@ -59,6 +61,18 @@ fn is_suspicious(log: [Message], started: Int, now: Int, tuning: Tuning) -> Bool
   100 * (silence - total / n) > tuning.threshold.units * (deviation + tuning.margin)
 }
 
+fn is_during(period: Period, now: Int) -> Bool { 0 <= now - period.start < period.length }
+
+fn burst_settings(scenario: Scenario, sender: Int, receiver: Int, now: Int) -> List<Change> {
+  covering = scenario.incidents.bursts.filter(burst => {
+    is_during(burst.period, now)
+      and (burst.override.sender else sender) == sender
+      and (burst.override.receiver else receiver) == receiver
+  })
+
+  covering.flat_map(burst => burst.override.changes)
+}
+
 fn modeled_run(scenario: Scenario, tuning: Tuning) -> Modeled {
   outages = scenario.plan.outages(scenario.seed, scenario.size, scenario.duration)
   var links = Map<(Int, Int), network.Link>()
@@ -90,7 +104,7 @@ fn modeled_run(scenario: Scenario, tuning: Tuning) -> Modeled {
       process = processes[sender]
       if not process.is_up or (now - process.started) % tuning.interval != 0 { continue }
       sequence = (now - process.started) / tuning.interval
-      delays: List<Int> = match link.transmit() {
+      delays: List<Int> = match link.transmit(burst_settings(scenario, sender, receiver, now)) {
         :lost => []
         :delivered(delay) => [delay]
         :repeated(first, second) => [first, second]

@@ -88,7 +88,7 @@ fn Conditions.apply(edit self, change: Change) {
   }
 }
 
-fn Override.covers(self, sender: NodeId, receiver: NodeId) -> Bool {
+pub fn Override.covers(self, sender: NodeId, receiver: NodeId) -> Bool {
   (@sender is none or @sender == sender) and (@receiver is none or @receiver == receiver)
 }
 
@@ -108,7 +108,19 @@ pub fn Network.link(self, seed: Int, sender: NodeId, receiver: NodeId) -> Link {
   Link { conditions, rng: random.stream(seed, (sender << 32) + receiver) }
 }
 
-pub fn Link.transmit(edit self) -> Fate {
+// The changes are for this message alone, and where they disagree, the last one wins.
+pub fn Link.transmit(edit self, changes: [Change] = []) -> Fate {
+  if changes.is_empty() { return @draw() }
+
+  // How many random numbers a draw uses up can depend on the conditions. So the changed draw is
+  // made on a copy, and the link itself moves on as it would have.
+  var changed = copy self
+  for change in changes { changed.conditions.apply(change) }
+  _ = @draw()
+  changed.draw()
+}
+
+fn Link.draw(edit self) -> Fate {
   // All four are drawn whatever happens, so that one setting doesn't disturb the others' draws.
   is_lost = happens(edit @rng, @conditions.loss)
   is_repeated = happens(edit @rng, @conditions.repeat)

@@ -2,6 +2,7 @@
 import cli
 import ./cluster { ClusterSize, Scenario }
 import ./gaps { GapCount }
+import ./incidents { Burst, Incidents, Period }
 import ./network { Conditions, Network, Override, Percent }
 import ./outages { Outage, Plan }
 import ./suspicion { Threshold, Tuning }
@@ -39,8 +40,10 @@ pub data Options {
   downtime: PositiveSpan?,  // the mean time until it restarts (20s by default)
   crashes: List<Outage>,    // in place of random crashes: 2@90s, or 2@90s+15s to restart 15s later
   no_crashes: Bool,         // keep every node up
-  trace: Detail?,           // list the crashes, restarts and suspicions, or every heartbeat too
-  show_links: Bool,         // list what each node has learned of each peer by the end
+  // change some links for a while, as --link does: 2-all:loss=40,jitter=2s@5m+1m
+  bursts: List<Burst>,
+  trace: Detail?,    // list the incidents, crashes, restarts and suspicions, or every heartbeat too
+  show_links: Bool,  // list what each node has learned of each peer by the end
 }
 
 pub Options is cli.Cli {
@@ -49,7 +52,8 @@ pub Options is cli.Cli {
   repeat as "--repeat PERCENT",
   links as "--link FROM-TO:SETTINGS",
   trace as "--trace",
-  crashes as "--crash NODE@TIME"
+  crashes as "--crash NODE@TIME",
+  bursts as "--burst LINK@TIME+LENGTH"
 }
 
 fn millis(span: Duration) -> Millis { to_millis(span) else panic("a span's type checks its range") }
@@ -57,13 +61,7 @@ fn millis(span: Duration) -> Millis { to_millis(span) else panic("a span's type 
 // Checks the options against each other.
 pub fn Options.problem(self) -> LogLine? {
   for link in @links {
-    if [link.sender, link.receiver].any(end => end is some(id) and id >= @nodes) {
-      return "--link {link}: the nodes are 0 to {@nodes - 1}"
-    }
-
-    if link.sender is not none and link.sender == link.receiver {
-      return "--link {link}: a node has no link to itself"
-    }
+    if @link_problem(link) is some(problem) { return "--link {link}: {problem}" }
   }
 
   if @no_crashes and not @crashes.is_empty() { return "--crash can't go with --no-crashes" }
@@ -80,7 +78,29 @@ pub fn Options.problem(self) -> LogLine? {
     return "--crash {crash}: that node is already down"
   }
 
+  for burst in @bursts {
+    if (@link_problem(burst.override) else @period_problem(burst.period)) is some(problem) {
+      return "--burst {burst}: {problem}"
+    }
+  }
+
   none
+}
+
+fn Options.link_problem(self, link: Override) -> LogLine? {
+  if [link.sender, link.receiver].any(end => end is some(id) and id >= @nodes) {
+    return "the nodes are 0 to {@nodes - 1}"
+  }
+
+  if link.sender is not none and link.sender == link.receiver {
+    return "a node has no link to itself"
+  }
+
+  none
+}
+
+fn Options.period_problem(self, period: Period) -> LogLine? {
+  if period.start >= millis(@duration) { "the run is over by then" } else { none }
 }
 
 fn Options.plan(self) -> Plan {
@@ -103,6 +123,7 @@ pub fn Options.scenario(self) -> Scenario {
     duration: millis(@duration),
     network: Network { conditions, overrides: @links },
     plan: @plan(),
+    incidents: Incidents { bursts: @bursts },
   }
 }
 

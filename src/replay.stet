@@ -18,7 +18,9 @@ pub fn arguments(scenario: Scenario, tunings: [Tuning]) -> Text {
   ]
 
   for tuning in tunings { words.push("--threshold {tuning.threshold}") }
-  (words + network_arguments(scenario.network) + plan_arguments(scenario.plan)).join(" ")
+  words += network_arguments(scenario.network) + plan_arguments(scenario.plan)
+  for incident in scenario.incidents.all() { words.push("--{incident}") }
+  words.join(" ")
 }
 
 fn network_arguments(network: Network) -> List<Text> {

@@ -1,5 +1,6 @@
 // Describes a run's events, a line for each.
 import ./cluster { Event }
+import ./incidents { Incident }
 import ./network { Fate }
 import ./node { Heartbeat }
 import ./peer { Verdict }
@@ -12,12 +13,14 @@ pub fn Detail.shows(self, event: Event) -> Bool {
   self is :messages or event is not :sent(_, _, _) | :arrived(_, _, _)
 }
 
-pub fn line(now: Millis, event: Event) -> Text {
-  "{format_seconds(now).pad_start(10)}  {describe(event)}\n"
+pub fn line(now: Millis, event: Event, incidents: [Incident]) -> Text {
+  "{format_seconds(now).pad_start(10)}  {describe(event, incidents)}\n"
 }
 
-fn describe(event: Event) -> Text {
+fn describe(event: Event, incidents: [Incident]) -> Text {
   match event {
+    :started(id) => "{incidents[id]} starts"
+    :ended(id) => "{incidents[id]} ends"
     :crashed(id) => "node {id} crashes"
     :restarted(id, incarnation) => "node {id} restarts as incarnation {incarnation}"
     :suspected(watcher, about, score) => "node {watcher} suspects {about}, with a score of {score}"

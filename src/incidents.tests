@@ -1,0 +1,38 @@
+import ./network { Conditions, Network }
+
+fn burst(text: Str) -> Burst { Burst.read(text) else panic("it's well formed") }
+
+// The fates of the heartbeats that are sent in the first 6 ms, one in each.
+fn fates(incidents: Incidents, sender: NodeId, receiver: NodeId) -> List<Fate> {
+  network = Network {
+    conditions: Conditions { delay: 1 },
+    overrides: [Override { sender: 2, receiver: none, changes: [:delay(2)] }],
+  }
+
+  var link = network.link(1, sender, receiver)
+  List.filled_by(6, now => incidents.transmit(edit link, sender, receiver, now))
+}
+
+test "a burst outranks --link, from its start until just before its end, on its own links" {
+  incidents = Incidents { bursts: [burst("2-0:delay=9ms@2ms+3ms")] }
+  expect fates(incidents, 2, 0) == [2, 2, 9, 9, 9, 2].map(delay => Fate.delivered(delay))
+  expect fates(incidents, 2, 1) == fates(Incidents {}, 2, 1)
+  expect fates(incidents, 0, 2) == fates(Incidents {}, 0, 2)
+}
+
+test "where bursts overlap, the last given wins for each setting that it names" {
+  bursts = [burst("all-all:delay=7ms,repeat=100@2ms+2ms"), burst("0-1:delay=5ms@1ms+2ms")]
+  expect fates(Incidents { bursts }, 0, 1)[..5]
+    == [:delivered(1), :delivered(5), :repeated(5, 5), :repeated(7, 7), :delivered(1)]
+}
+
+test "a burst reads back from its text" (written: Burst) {
+  expect Burst.read("{written}") == written
+}
+
+test "what a burst's text may be" {
+  expect "{burst("2-all:loss=40,jitter=2s@5m+1m")}" == "2-all:loss=40.00,jitter=2s@5m0s+1m0s"
+  times = each("", "@", "@1s", "@1s+", "@+1s", "@1s+0s", "@-1s+1s", "@1s+1us", "@1s+1s@1s+1s")
+  expect Burst.read("0-1:loss=1{times}") is none
+  expect Burst.read("{each("", "0-1", "0-1:", "0-1:loss=101")}@1s+1s") is none
+}
