@@ -103,7 +103,12 @@ test "a heartbeat that no incident covers fares just as it does without them" (s
         and burst.override.covers(heartbeat.sender, receiver)
     })
 
-    expect is_covered or stormy_sends[index] == calm_sends[index]
+    is_cut = scenario.incidents.partitions.any(partition => {
+      partition.period.start <= at < partition.period.end()
+        and partition.nodes.count(id => id == heartbeat.sender or id == receiver) == 1
+    })
+
+    expect is_covered or is_cut or stormy_sends[index] == calm_sends[index]
   }
 }
 

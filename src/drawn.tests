@@ -1,7 +1,7 @@
 // Small, stormy runs for tests to draw.
 import random
 import ./cluster { Scenario }
-import ./incidents { Burst, Incidents, Period }
+import ./incidents { Burst, Incidents, Partition, Period }
 import ./network { Change, Conditions, Network, Override }
 import ./outages { Outage, Plan }
 import ./suspicion { Score, Tuning }
@@ -25,6 +25,7 @@ pub data Setup {
   jitter: Tenths,
   crashes: Crashes,
   bursts: Few,
+  partitions: Few,
   interval: Small,
   threshold: Tenths,
   margin: Small,
@@ -57,6 +58,10 @@ fn Setup.incidents(self) -> Incidents {
   Incidents {
     bursts: List.filled_by(@bursts, _ => Burst {
       override: some_override(edit rng, @size),
+      period: some_period(edit rng, step),
+    }),
+    partitions: List.filled_by(@partitions, _ => Partition {
+      nodes: rng.sample(List.filled_by(@size, id => Size(id)), rng.between(1, @size - 1)),
       period: some_period(edit rng, step),
     }),
   }

@@ -1,6 +1,6 @@
 // The trouble that a run is put through, and when.
 import ./network { Change, Fate, Link, Override }
-import ./node { NodeId }
+import ./node { NodeId, read_id }
 import ./units { Millis, PositiveMillis, format_time, read_time }
 
 // It's over at `end()`, which may be after the run is.
@@ -40,13 +40,36 @@ pub Burst is FromText {
   }
 }
 
-pub type Incident = burst(Burst)
+// Cuts the listed nodes off from the rest. They stay in the order given.
+pub data Partition { nodes: List<NodeId>, period: Period } where not nodes.is_empty()
+
+pub Partition is Shown {
+  fn text(self) -> Text { "{@nodes.map(id => "{id}").join(",")}@{@period}" }
+}
+
+pub Partition is FromText {
+  misfit = "must be NODE,...@START+LENGTH with a length above 0, such as 0,1@10m+30s"
+
+  fn read(text: Str) -> Partition? {
+    (ids, period) = try cut_period(text)
+    var nodes = List<NodeId>()
+    for id in ids.split(',') { nodes.push(try read_id(id)) }
+    Partition { nodes, period }
+  }
+}
+
+fn Partition.cuts(self, sender: NodeId, receiver: NodeId) -> Bool {
+  @nodes.has(sender) != @nodes.has(receiver)
+}
+
+pub type Incident = burst(Burst) | partition(Partition)
 
 // With two dashes in front, it's the option that gives this incident.
 pub Incident is Shown {
   fn text(self) -> Text {
     match self {
       :burst(burst) => "burst {burst}"
+      :partition(partition) => "partition {partition}"
     }
   }
 }
@@ -54,16 +77,20 @@ pub Incident is Shown {
 pub fn Incident.period(self) -> Period {
   match self {
     :burst(burst) => burst.period
+    :partition(partition) => partition.period
   }
 }
 
-pub data Incidents { bursts: List<Burst> = [] }
+pub data Incidents { bursts: List<Burst> = [], partitions: List<Partition> = [] }
 
 // An incident's position in this list.
 pub type IncidentId = Size
 
 // In the order in which they're traced, reported and replayed.
-pub fn Incidents.all(self) -> List<Incident> { @bursts.map(burst => Incident.burst(burst)) }
+pub fn Incidents.all(self) -> List<Incident> {
+  @bursts.map(burst => Incident.burst(burst))
+    + @partitions.map(partition => Incident.partition(partition))
+}
 
 // What becomes of a heartbeat that's sent at `now` on `link`, which joins those two nodes.
 pub fn Incidents.transmit(
@@ -80,5 +107,9 @@ pub fn Incidents.transmit(
     }
   }
 
-  link.transmit(changes)
+  // The link makes its draw even if it's cut, so that later heartbeats get theirs.
+  fate = link.transmit(changes)
+  is_cut =
+    @partitions.any(partition => partition.period.has(now) and partition.cuts(sender, receiver))
+  if is_cut { :lost } else { fate }
 }

@@ -2,6 +2,8 @@ import ./network { Conditions, Network }
 
 fn burst(text: Str) -> Burst { Burst.read(text) else panic("it's well formed") }
 
+fn partition(text: Str) -> Partition { Partition.read(text) else panic("it's well formed") }
+
 // The fates of the heartbeats that are sent in the first 6 ms, one in each.
 fn fates(incidents: Incidents, sender: NodeId, receiver: NodeId) -> List<Fate> {
   network = Network {
@@ -35,4 +37,23 @@ test "what a burst's text may be" {
   times = each("", "@", "@1s", "@1s+", "@+1s", "@1s+0s", "@-1s+1s", "@1s+1us", "@1s+1s@1s+1s")
   expect Burst.read("0-1:loss=1{times}") is none
   expect Burst.read("{each("", "0-1", "0-1:", "0-1:loss=101")}@1s+1s") is none
+}
+
+test "a partition loses what's sent across it either way, whatever a burst says" {
+  bursts = [burst("all-all:loss=0@0s+1s")]
+  incidents = Incidents { bursts, partitions: [partition("2,0@2ms+3ms")] }
+  (sender, receiver) = each((0, 1), (1, 0), (2, 3), (3, 2))
+  expect fates(incidents, sender, receiver).map(fate => fate is :lost)
+    == [false, false, true, true, true, false]
+  expect not fates(incidents, 0, 2).has(:lost) and not fates(incidents, 1, 3).has(:lost)
+}
+
+test "a partition reads back from its text" (written: Partition) {
+  expect Partition.read("{written}") == written
+}
+
+test "what a partition's text may be" {
+  expect "{partition("2,0@600s+30s")}" == "2,0@10m0s+30s"
+  expect Partition.read("{each("", ",", "0,", "all", "-1", "0-1")}@1s+1s") is none
+  expect Partition.read(each("0,1", "0,1@1s", "0,1@1s+0s")) is none
 }

@@ -271,3 +271,29 @@ test "bursts that can't happen are refused" with scenarios {
     )
   })
 }
+
+test "what was sent before a partition still arrives, and so does its copy" with scenarios {
+  with_tool(() => {
+    network = "--loss 0 --repeat 100 --delay 1.5s --jitter 0s --repeat-delay 0s --no-crashes"
+    output = output_of("{network} --nodes 2 --duration 3s --partition 1@1s+1h --trace messages")
+    expect output.contains("6 sent, 4 lost, 2 delivered twice")
+    expect output.contains("    1.000s  partition 1@1s+1h0m0s starts\n")
+    expect output.count("1.500s  node 0 gets #1.1 from 1") == 2
+  })
+}
+
+test "partitions that can't happen are refused" with scenarios {
+  with_tool(() => {
+    expect run_command("--nodes 3 --partition 0,1,2@10s+5s")
+      == refusal(`--partition "0,1,2@10s+5s": every node is listed, so nothing is cut`)
+    expect run_command("--partition 1,0,1@1s+1s")
+      == refusal(`--partition "1,0,1@1s+1s": node 1 is listed twice`)
+    expect run_command("--partition 0,5@1s+1s")
+      == refusal(`--partition "0,5@1s+1s": the nodes are 0 to 4`)
+    expect run_command("--partition 0@1h+1s")
+      == refusal(`--partition "0@1h0m0s+1s": the run is over by then`)
+    expect run_command("--partition 0@1s{each("", "+0s")}") == refusal(
+      "--partition must be NODE,...@START+LENGTH with a length above 0, such as 0,1@10m+30s"
+    )
+  })
+}

@@ -73,6 +73,13 @@ fn burst_settings(scenario: Scenario, sender: Int, receiver: Int, now: Int) -> L
   covering.flat_map(burst => burst.override.changes)
 }
 
+fn is_cut(scenario: Scenario, sender: Int, receiver: Int, now: Int) -> Bool {
+  scenario.incidents.partitions.any(partition => {
+    is_during(partition.period, now)
+      and partition.nodes.count(id => id == sender or id == receiver) == 1
+  })
+}
+
 fn modeled_run(scenario: Scenario, tuning: Tuning) -> Modeled {
   outages = scenario.plan.outages(scenario.seed, scenario.size, scenario.duration)
   var links = Map<(Int, Int), network.Link>()
@@ -105,6 +112,7 @@ fn modeled_run(scenario: Scenario, tuning: Tuning) -> Modeled {
       if not process.is_up or (now - process.started) % tuning.interval != 0 { continue }
       sequence = (now - process.started) / tuning.interval
       delays: List<Int> = match link.transmit(burst_settings(scenario, sender, receiver, now)) {
+        _ if is_cut(scenario, sender, receiver, now) => []
         :lost => []
         :delivered(delay) => [delay]
         :repeated(first, second) => [first, second]

@@ -2,8 +2,9 @@
 import cli
 import ./cluster { ClusterSize, Scenario }
 import ./gaps { GapCount }
-import ./incidents { Burst, Incidents, Period }
+import ./incidents { Burst, Incidents, Partition, Period }
 import ./network { Conditions, Network, Override, Percent }
+import ./node { NodeId }
 import ./outages { Outage, Plan }
 import ./suspicion { Threshold, Tuning }
 import ./timeline { Detail }
@@ -42,7 +43,8 @@ pub data Options {
   no_crashes: Bool,         // keep every node up
   // change some links for a while, as --link does: 2-all:loss=40,jitter=2s@5m+1m
   bursts: List<Burst>,
-  trace: Detail?,    // list the incidents, crashes, restarts and suspicions, or every heartbeat too
+  partitions: List<Partition>,  // cut some nodes off from the rest for a while: 0,1@10m+30s
+  trace: Detail?,  // list the incidents, crashes, restarts and suspicions, or every heartbeat too
   show_links: Bool,  // list what each node has learned of each peer by the end
 }
 
@@ -53,7 +55,8 @@ pub Options is cli.Cli {
   links as "--link FROM-TO:SETTINGS",
   trace as "--trace",
   crashes as "--crash NODE@TIME",
-  bursts as "--burst LINK@TIME+LENGTH"
+  bursts as "--burst LINK@TIME+LENGTH",
+  partitions as "--partition NODES@TIME+LENGTH"
 }
 
 fn millis(span: Duration) -> Millis { to_millis(span) else panic("a span's type checks its range") }
@@ -84,12 +87,22 @@ pub fn Options.problem(self) -> LogLine? {
     }
   }
 
+  for partition in @partitions {
+    if (@side_problem(partition.nodes) else @period_problem(partition.period)) is some(problem) {
+      return "--partition {partition}: {problem}"
+    }
+  }
+
   none
 }
 
+fn Options.node_problem(self, id: NodeId) -> LogLine? {
+  if id >= @nodes { "the nodes are 0 to {@nodes - 1}" } else { none }
+}
+
 fn Options.link_problem(self, link: Override) -> LogLine? {
-  if [link.sender, link.receiver].any(end => end is some(id) and id >= @nodes) {
-    return "the nodes are 0 to {@nodes - 1}"
+  for end in [link.sender, link.receiver] {
+    if end is some(id) and @node_problem(id) is some(problem) { return problem }
   }
 
   if link.sender is not none and link.sender == link.receiver {
@@ -97,6 +110,16 @@ fn Options.link_problem(self, link: Override) -> LogLine? {
   }
 
   none
+}
+
+fn Options.side_problem(self, side: [NodeId]) -> LogLine? {
+  var listed = Set<NodeId>()
+  for id in side {
+    if @node_problem(id) is some(problem) { return problem }
+    if not listed.add(id) { return "node {id} is listed twice" }
+  }
+
+  if listed.size == @nodes { "every node is listed, so nothing is cut" } else { none }
 }
 
 fn Options.period_problem(self, period: Period) -> LogLine? {
@@ -123,7 +146,7 @@ pub fn Options.scenario(self) -> Scenario {
     duration: millis(@duration),
     network: Network { conditions, overrides: @links },
     plan: @plan(),
-    incidents: Incidents { bursts: @bursts },
+    incidents: Incidents { bursts: @bursts, partitions: @partitions },
   }
 }
 
