@@ -2,10 +2,11 @@
 // - sends its `next_heartbeat` to every peer, once each interval
 // - passes it each heartbeat that arrives
 // - has it `check` a peer when that peer's `deadline` comes
+// - does none of those while it's paused, and then has it `wake`, and passes it what has waited
 part proofs/node
 
 import ./gaps
-import ./peer { Peer, Stamp, Verdict, has_same_history, is_after, is_stale }
+import ./peer { Peer, Stamp, Verdict, has_same_history, is_after, is_stale, is_woken_from }
 import ./suspicion { Score, Tuning }
 import ./units { Millis }
 
@@ -40,7 +41,7 @@ pub type Node {
 pub spec fn is_unheard_since(watched: Peer, start: Int) -> Bool {
   watched.silent_since == start
     and watched.window.gaps.size == 0
-    and not watched.is_heard
+    and not watched.is_timing_gap
     and not watched.is_suspected
 }
 
@@ -74,7 +75,13 @@ pub fn Node.next_heartbeat(edit self) -> Heartbeat {
   Heartbeat { sender: @id, stamp: @last_sent }
 }
 
-pub fn Node.receive(edit self, heartbeat: Heartbeat, now: Millis) -> Verdict {
+// A heartbeat `has_waited` if it arrived while the node was paused.
+pub fn Node.receive(
+  edit self,
+  heartbeat: Heartbeat,
+  now: Millis,
+  has_waited: Bool = false,
+) -> Verdict {
   require @can_watch(heartbeat.sender, now)
 
   claim never panics
@@ -88,14 +95,17 @@ pub fn Node.receive(edit self, heartbeat: Heartbeat, now: Millis) -> Verdict {
   claim if result.counts {
     @peers[sender].newest == heartbeat.stamp
       and @peers[sender].silent_since == now
-      and @peers[sender].is_heard
+      and @peers[sender].is_timing_gap != has_waited
       and not @peers[sender].is_suspected
   } else {
     identical(self, old self)
   }
 
-  // The time across a restart, at either end, is never a gap, and any other silence that ends is.
-  claim if not before.is_heard or before.newest?.incarnation != heartbeat.stamp.incarnation {
+  // The time across a restart, at either end, is never a gap. Nor is one that spans this node's
+  // pause, or starts or ends with a heartbeat that waited. Any other silence that ends is.
+  claim if has_waited
+      or not before.is_timing_gap
+      or before.newest?.incarnation != heartbeat.stamp.incarnation {
     identical(@peers[sender].window, before.window)
   } else if result.counts {
     gaps.is_with_gap(@peers[sender].window, before.window, now - before.silent_since)
@@ -107,7 +117,7 @@ pub fn Node.receive(edit self, heartbeat: Heartbeat, now: Millis) -> Verdict {
     if other != sender { identical(@peers[other], (old @peers)[other]) }
   }
 
-  @peers[heartbeat.sender].hear(heartbeat.stamp, now)
+  @peers[heartbeat.sender].hear(heartbeat.stamp, now, has_waited)
 }
 
 pub fn Node.deadline(self, about: NodeId) -> Int {
@@ -151,6 +161,17 @@ pub fn Node.check(edit self, about: NodeId, now: Millis) -> Score? {
 
   if not @peers[about].check(@tuning, now) { return none }
   @peers[about].score(@tuning, now)
+}
+
+// Carries on after a pause that began at `paused_at`, with each silence where it stood.
+pub fn Node.wake(edit self, paused_at: Millis, now: Millis) {
+  require paused_at <= now, @peers.all(watched => watched.silent_since <= now)
+
+  claim never panics
+  claim @last_sent == old @last_sent
+  claim every at, watched in @peers { is_woken_from(watched, (old @peers)[at], paused_at, now) }
+
+  for edit watched in @peers { watched.wake(paused_at, now) }
 }
 
 // Comes back from a crash, with only what's on stable storage: its own incarnation, and each peer's

@@ -27,3 +27,12 @@ test "a dead process's last heartbeat can't revive it, even after the watcher re
   expect watcher.receive(delayed, 20_001) == :superseded
   expect watcher.peers[sender.id].is_suspected
 }
+
+test "a node wakes with its incarnation and its suspicions, and with each deadline put off" {
+  var watcher = Node(0, 3, tuning), sender = Node(1, 3, tuning)
+  _ = watcher.receive(sender.next_heartbeat(), 10_000)
+  expect watcher.check(2, 10_601) is not none
+  watcher.wake(11_000, 15_000)
+  expect watcher.deadline(sender.id) == 20_601 + 4000 and watcher.peers[2].is_suspected
+  expect watcher.next_heartbeat().stamp == Stamp { incarnation: 1, sequence: 1 }
+}

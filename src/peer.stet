@@ -35,13 +35,15 @@ pub type Peer {
   pub readonly newest: Stamp? = none,
   pub readonly window: Window,
 
-  // When a heartbeat last counted. If none has since the watcher started, it's when that was, and
-  // `is_heard` is false.
+  // When a heartbeat last counted, or when the watcher started if none has since. The watcher's
+  // pauses move it later.
   pub readonly silent_since: Millis,
-  pub readonly is_heard: Bool = false,
+
+  // Whether this silence began with a heartbeat that was heard as it arrived, and spans no pause.
+  pub readonly is_timing_gap: Bool = false,
   pub readonly is_suspected: Bool = false,
 }
-  claim if @is_heard { @newest is not none }
+  claim if @is_timing_gap { @newest is not none }
 
   // A heartbeat that's stale stays stale, whatever happens next.
   claim every method {
@@ -87,13 +89,13 @@ pub fn Peer.deadline(self, tuning: Tuning) -> Int {
   @silent_since + suspicion.patience(@estimate(tuning), tuning) + 1
 }
 
-pub fn Peer.hear(edit self, stamp: Stamp, now: Millis) -> Verdict {
+pub fn Peer.hear(edit self, stamp: Stamp, now: Millis, has_waited: Bool = false) -> Verdict {
   require now >= @silent_since
 
   // A stale heartbeat changes nothing at all, and any other ends the silence.
   claim result.counts == not is_stale(stamp, old @newest)
   claim if result.counts {
-    @newest == stamp and @silent_since == now and @is_heard and not @is_suspected
+    @newest == stamp and @silent_since == now and @is_timing_gap != has_waited and not @is_suspected
   } else {
     identical(self, old self)
   }
@@ -103,8 +105,12 @@ pub fn Peer.hear(edit self, stamp: Stamp, now: Millis) -> Verdict {
     identical(self, old self)
   }
 
-  // A gap lies between two heartbeats of one incarnation, with no restart of the watcher between.
-  claim if result.counts and old @is_heard and (old @newest)?.incarnation == stamp.incarnation {
+  // A gap lies between two heartbeats of one incarnation, of which neither waited, with no restart
+  // or pause of the watcher between.
+  claim if result.counts
+      and old @is_timing_gap
+      and not has_waited
+      and (old @newest)?.incarnation == stamp.incarnation {
     gaps.is_with_gap(@window, old @window, now - old @silent_since)
   } else {
     identical(@window, old @window)
@@ -112,10 +118,10 @@ pub fn Peer.hear(edit self, stamp: Stamp, now: Millis) -> Verdict {
 
   verdict = judge(stamp, @newest)
   if not verdict.counts { return verdict }
-  if verdict is :fresh and @is_heard { @window.add(now - @silent_since) }
+  if verdict is :fresh and @is_timing_gap and not has_waited { @window.add(now - @silent_since) }
   @newest = stamp
   @silent_since = now
-  @is_heard = true
+  @is_timing_gap = not has_waited
   @is_suspected = false
   verdict
 }
@@ -133,10 +139,28 @@ pub fn Peer.check(edit self, tuning: Tuning, now: Millis) -> Bool {
   true
 }
 
+// The watcher was frozen from `paused_at` until now. If it restarted in that time, it has yet to
+// time any silence.
+pub fn Peer.wake(edit self, paused_at: Millis, now: Millis) {
+  require paused_at <= now, @silent_since <= now
+
+  claim is_woken_from(self, old self, paused_at, now)
+
+  @silent_since += now - max(paused_at, @silent_since)
+  @is_timing_gap = false
+}
+
+// Whether the silence is just as long now as when the pause began, and is no longer a gap, and
+// nothing else has changed.
+pub spec fn is_woken_from(after: Peer, before: Peer, paused_at: Int, now: Int) -> Bool {
+  now - after.silent_since == max(paused_at - before.silent_since, 0)
+    and identical(after, Peer { ..before, silent_since: after.silent_since, is_timing_gap: false })
+}
+
 // The watcher has restarted, and remembers only the newest stamp.
 pub fn Peer.start_over(edit self, now: Millis) {
   claim @newest == old @newest
-  claim @window.gaps.size == 0 and @silent_since == now and not @is_heard and not @is_suspected
+  claim @window.gaps.size == 0 and @silent_since == now and not @is_timing_gap and not @is_suspected
 
   self = Peer { newest: @newest, window: Window(@window.capacity), silent_since: now }
 }
