@@ -1,5 +1,5 @@
 // Runs the nodes on the simulated network, jumping from one scheduled task to the next.
-import ./incidents { IncidentId, Incidents }
+import ./incidents { Freeze, IncidentId, Incidents }
 import ./network { Fate, Link, Network }
 import ./node { Heartbeat, Node, NodeId }
 import ./outages { Plan }
@@ -33,9 +33,12 @@ pub type Event =
 type Task =
   | announce_end(IncidentId)
   | announce_start(IncidentId)
+  | freeze(Freeze)
+  | wake(NodeId)
   | restart(NodeId)
   | crash(NodeId)
   | send(NodeId, incarnation: Int)
+  | catch_up(NodeId)
   | deliver(Heartbeat, receiver: NodeId)
   | check(watcher: NodeId, about: NodeId)
 
@@ -45,11 +48,13 @@ fn Task.rank(self) -> u8 {
   match self {
     :announce_end(_) => 0
     :announce_start(_) => 1
-    :restart(_) => 2
-    :crash(_) => 3
-    :send(_, _) => 4
-    :deliver(_, _) => 5
-    :check(_, _) => 6
+    :freeze(_) | :wake(_) => 2
+    :restart(_) => 3
+    :crash(_) => 4
+    :send(_, _) => 5
+    :catch_up(_) => 6
+    :deliver(_, _) => 7
+    :check(_, _) => 8
   }
 }
 
@@ -67,7 +72,14 @@ fn Agenda.add(edit self, at: Int, task: Task) {
   @added += 1
 }
 
-type Host { node: Node, links: List<Link>, is_up: Bool = true }  // The links are by receiver.
+type Host {
+  node: Node,
+  links: List<Link>,  // by receiver
+  is_up: Bool = true,
+  freeze: Freeze? = none,         // It lasts through crashes and restarts.
+  waiting: List<Heartbeat> = [],  // what has arrived during it
+}
+
 type Cluster { hosts: List<Host>, incidents: Incidents, agenda: Agenda, now: Millis = 0 }
 
 // Passes each event to `observe` in order, with its time, and returns the nodes as they ended.
@@ -110,6 +122,11 @@ fn Cluster.new(scenario: Scenario, tuning: Tuning) -> Cluster {
     cluster.agenda.add(incident.period().end(), :announce_end(id))
   }
 
+  for freeze in scenario.incidents.freezes() {
+    cluster.agenda.add(freeze.start, :freeze(freeze))
+    cluster.agenda.add(freeze.end, :wake(freeze.node))
+  }
+
   cluster
 }
 
@@ -129,11 +146,25 @@ fn Cluster.perform<E>(edit self, task: Task, emit: fn(Event) fails E) {
   match task {
     :announce_end(incident) => emit(:ended(incident))
     :announce_start(incident) => emit(:started(incident))
+    :freeze(freeze) => @hosts[freeze.node].freeze = freeze
+    :wake(id) => @wake(id)
     :restart(id) => @restart(id, emit)
     :crash(id) => @crash(id, emit)
     :send(id, incarnation) => @send(id, incarnation, emit)
+    :catch_up(id) => @catch_up(id, emit)
     :deliver(heartbeat, receiver) => @deliver(heartbeat, receiver, emit)
     :check(watcher, about) => @check(watcher, about, emit)
+  }
+}
+
+fn Cluster.wake(edit self, id: NodeId) {
+  freeze = @hosts[id].freeze.take() else panic("each freeze starts before it ends")
+  if not @hosts[id].is_up { return }
+  @hosts[id].node.wake(freeze.start, @now)
+  @agenda.add(@now, :catch_up(id))
+  for about in 0..@hosts.size {
+    // A suspected peer's deadline is in the past.
+    if about != id and not @hosts[id].node.peers[about].is_suspected { @set_timer(id, about) }
   }
 }
 
@@ -148,6 +179,7 @@ fn Cluster.crash<E>(edit self, id: NodeId, emit: fn(Event) fails E) {
   require @hosts[id].is_up
 
   @hosts[id].is_up = false
+  @hosts[id].waiting.clear()
   emit(:crashed(id))
 }
 
@@ -156,6 +188,11 @@ fn Cluster.send<E>(edit self, id: NodeId, incarnation: Int, emit: fn(Event) fail
 
   // A timer dies with its process, even if the node is back before it's due.
   if not host.is_up or host.node.last_sent.incarnation != incarnation { return }
+  if host.freeze is some(freeze) {
+    @agenda.add(freeze.end, :send(id, incarnation))
+    return
+  }
+
   @agenda.add(@now + host.node.tuning.interval, :send(id, incarnation))
 
   heartbeat = host.node.next_heartbeat()
@@ -180,11 +217,29 @@ fn Cluster.deliver<E>(edit self, heartbeat: Heartbeat, receiver: NodeId, emit: f
   edit host = @hosts[receiver]
   if not host.is_up {
     emit(:arrived(heartbeat, receiver, none))
-    return
+  } else if host.freeze is not none {
+    host.waiting.push(heartbeat)
+  } else {
+    @hear(heartbeat, receiver, has_waited: false, emit)
   }
+}
 
+fn Cluster.catch_up<E>(edit self, id: NodeId, emit: fn(Event) fails E) {
+  for heartbeat in replace(edit @hosts[id].waiting, []) {
+    @hear(heartbeat, id, has_waited: true, emit)
+  }
+}
+
+fn Cluster.hear<E>(
+  edit self,
+  heartbeat: Heartbeat,
+  receiver: NodeId,
+  has_waited: Bool,
+  emit: fn(Event) fails E,
+) {
+  edit host = @hosts[receiver]
   was_suspected = host.node.peers[heartbeat.sender].is_suspected
-  verdict = host.node.receive(heartbeat, @now)
+  verdict = host.node.receive(heartbeat, @now, has_waited)
   emit(:arrived(heartbeat, receiver, verdict))
   if not verdict.counts { return }
   @set_timer(receiver, heartbeat.sender)
@@ -193,7 +248,7 @@ fn Cluster.deliver<E>(edit self, heartbeat: Heartbeat, receiver: NodeId, emit: f
 
 fn Cluster.check<E>(edit self, watcher: NodeId, about: NodeId, emit: fn(Event) fails E) {
   edit host = @hosts[watcher]
-  if host.is_up and host.node.check(about, @now) is some(score) {
+  if host.is_up and host.freeze is none and host.node.check(about, @now) is some(score) {
     emit(:suspected(watcher, about, score))
   }
 }

@@ -1,4 +1,5 @@
 import ./drawn { Setup }
+import ./incidents { Pause, Period }
 import ./network { Conditions }
 import ./outages { Outage }
 
@@ -92,10 +93,14 @@ fn sends_of(events: [(Millis, Event)]) -> List<(Millis, Heartbeat, NodeId, Fate)
   })
 }
 
-test "a heartbeat that no incident covers fares just as it does without them" (setup: Setup) {
+test "a heartbeat that no burst or partition covers fares just as it does without them" (
+  setup: Setup,
+) {
+  // Pauses change which heartbeats are sent, so both runs have them.
   scenario = setup.scenario()
+  calm = Scenario { ..scenario, incidents: Incidents { pauses: scenario.incidents.pauses } }
   stormy_sends = sends_of(events_of(scenario, setup.tuning()))
-  calm_sends = sends_of(events_of(Scenario { ..scenario, incidents: Incidents {} }, setup.tuning()))
+  calm_sends = sends_of(events_of(calm, setup.tuning()))
   expect stormy_sends.size == calm_sends.size
   for index, (at, heartbeat, receiver, _) in calm_sends {
     is_covered = scenario.incidents.bursts.any(burst => {
@@ -120,4 +125,51 @@ test "incidents leave the crashes alone" (setup: Setup) {
   })
 
   expect crashes[0] == crashes[1]
+}
+
+fn pause(node: NodeId, start: Millis, length: PositiveMillis) -> Pause {
+  Pause { node, period: Period { start, length } }
+}
+
+fn paused_pair(pauses: List<Pause>, outages: List<Outage> = []) -> Scenario {
+  Scenario { ..pair(outages), incidents: Incidents { pauses } }
+}
+
+fn send_times_of_node_1(scenario: Scenario) -> List<Int> {
+  sends = sends_of(events_of(scenario)).filter(((_, heartbeat, _, _)) => heartbeat.sender == 1)
+  sends.map(((at, _, _, _)) => at)
+}
+
+test "a heartbeat that falls due in a pause is sent on waking, and one that doesn't isn't moved" {
+  expect send_times_of_node_1(paused_pair([pause(1, 1000, 2500)]))[..3] == [0, 3500, 4500]
+  expect send_times_of_node_1(paused_pair([pause(1, 1001, 998)]))[..3] == [0, 1000, 2000]
+  expect send_times_of_node_1(paused_pair([pause(1, 0, 300)]))[..2] == [300, 1300]
+}
+
+test "a crash drops what was waiting, even just as the pause ends" {
+  crash = Outage { node: 1, start: each(3500, 3600), downtime: 50 }
+  events = events_of(paused_pair([pause(1, 1500, 2100)], [crash]))
+  heard = events.filter_map(((_, event)) => {
+    if event is :arrived(heartbeat, 1, _) { heartbeat.stamp.sequence } else { none }
+  })
+
+  expect heard[..3] == [1, 2, 5]
+}
+
+test "a check that falls due just as a pause starts is made on waking" {
+  scenario = paused_pair([pause(0, 7611, 1000)], [Outage { node: 1, start: 5500, downtime: none }])
+  expect changes_of(scenario)[1..]
+    == [(7611, :started(0)), (8611, :ended(0)), (8611, :suspected(0, 1, 8.01))]
+}
+
+// Any time that was held against the peer would pass this threshold, or show as an odd gap.
+test "however a node is paused, it never suspects a punctual peer or records an odd gap" (
+  periods: List<(u16, u8)>,
+) {
+  pauses = periods.map(((start, length)) => pause(0, start % 30_000, 1 + 20 * Int(length)))
+  nodes = run(paused_pair(pauses), Tuning { ..tuning, threshold: 0 }, (_, event) => {
+    expect event is not :suspected(0, _, _)
+  })
+
+  expect nodes[0].peers[1].window.gaps.all(gap => gap == 1000)
 }

@@ -1,7 +1,7 @@
 // Small, stormy runs for tests to draw.
 import random
 import ./cluster { Scenario }
-import ./incidents { Burst, Incidents, Partition, Period }
+import ./incidents { Burst, Incidents, Partition, Pause, Period }
 import ./network { Change, Conditions, Network, Override }
 import ./outages { Outage, Plan }
 import ./suspicion { Score, Tuning }
@@ -26,6 +26,7 @@ pub data Setup {
   crashes: Crashes,
   bursts: Few,
   partitions: Few,
+  pauses: Tenths,
   interval: Small,
   threshold: Tenths,
   margin: Small,
@@ -62,6 +63,10 @@ fn Setup.incidents(self) -> Incidents {
     }),
     partitions: List.filled_by(@partitions, _ => Partition {
       nodes: rng.sample(List.filled_by(@size, id => Size(id)), rng.between(1, @size - 1)),
+      period: some_period(edit rng, step),
+    }),
+    pauses: List.filled_by(@pauses, _ => Pause {
+      node: rng.below(@size),
       period: some_period(edit rng, step),
     }),
   }

@@ -62,7 +62,22 @@ fn Partition.cuts(self, sender: NodeId, receiver: NodeId) -> Bool {
   @nodes.has(sender) != @nodes.has(receiver)
 }
 
-pub type Incident = burst(Burst) | partition(Partition)
+pub data Pause { node: NodeId, period: Period }
+
+pub Pause is Shown {
+  fn text(self) -> Text { "{@node}@{@period}" }
+}
+
+pub Pause is FromText {
+  misfit = "must be NODE@START+LENGTH with a length above 0, such as 2@90s+4s"
+
+  fn read(text: Str) -> Pause? {
+    (id, period) = try cut_period(text)
+    Pause { node: try read_id(id), period }
+  }
+}
+
+pub type Incident = burst(Burst) | partition(Partition) | pause(Pause)
 
 // With two dashes in front, it's the option that gives this incident.
 pub Incident is Shown {
@@ -70,6 +85,7 @@ pub Incident is Shown {
     match self {
       :burst(burst) => "burst {burst}"
       :partition(partition) => "partition {partition}"
+      :pause(pause) => "pause {pause}"
     }
   }
 }
@@ -78,10 +94,15 @@ pub fn Incident.period(self) -> Period {
   match self {
     :burst(burst) => burst.period
     :partition(partition) => partition.period
+    :pause(pause) => pause.period
   }
 }
 
-pub data Incidents { bursts: List<Burst> = [], partitions: List<Partition> = [] }
+pub data Incidents {
+  bursts: List<Burst> = [],
+  partitions: List<Partition> = [],
+  pauses: List<Pause> = [],
+}
 
 // An incident's position in this list.
 pub type IncidentId = Size
@@ -90,6 +111,7 @@ pub type IncidentId = Size
 pub fn Incidents.all(self) -> List<Incident> {
   @bursts.map(burst => Incident.burst(burst))
     + @partitions.map(partition => Incident.partition(partition))
+    + @pauses.map(pause => Incident.pause(pause))
 }
 
 // What becomes of a heartbeat that's sent at `now` on `link`, which joins those two nodes.
@@ -112,4 +134,20 @@ pub fn Incidents.transmit(
   is_cut =
     @partitions.any(partition => partition.period.has(now) and partition.cuts(sender, receiver))
   if is_cut { :lost } else { fate }
+}
+
+// A node's pauses that overlap or touch, taken as one.
+pub data Freeze { node: NodeId, start: Millis, end: Int }
+
+pub fn Incidents.freezes(self) -> List<Freeze> {
+  var freezes = List<Freeze>()
+  for Pause { node, period } in @pauses.sorted_by(pause => (pause.node, pause.period.start)) {
+    if edit freezes.last() is some(last) and last.node == node and period.start <= last.end {
+      last.end = max(last.end, period.end())
+    } else {
+      freezes.push(Freeze { node, start: period.start, end: period.end() })
+    }
+  }
+
+  freezes
 }

@@ -57,3 +57,18 @@ test "what a partition's text may be" {
   expect Partition.read("{each("", ",", "0,", "all", "-1", "0-1")}@1s+1s") is none
   expect Partition.read(each("0,1", "0,1@1s", "0,1@1s+0s")) is none
 }
+
+fn pause(text: Str) -> Pause { Pause.read(text) else panic("it's well formed") }
+
+test "a node's pauses that overlap or touch freeze it as one" {
+  pauses = ["1@5ms+1ms", "0@4ms+2ms", "0@7ms+1ms", "0@1ms+3ms", "0@2ms+1ms", "1@2ms+7ms"].map(pause)
+  expect Incidents { pauses }.freezes() == [
+    Freeze { node: 0, start: 1, end: 6 },
+    Freeze { node: 0, start: 7, end: 8 },
+    Freeze { node: 1, start: 2, end: 9 },
+  ]
+}
+
+test "a pause reads back from its text" (written: Pause) {
+  expect Pause.read("{written}") == written
+}

@@ -297,3 +297,35 @@ test "partitions that can't happen are refused" with scenarios {
     )
   })
 }
+
+test "what waited out a pause is traced in order, just ahead of that millisecond's arrivals"
+    with scenarios {
+  with_tool(() => {
+    output = output_of(
+      "{perfect} --nodes 2 --duration 4s --no-crashes --pause 0@1s+2010ms --trace messages"
+    )
+    expect output.lines()[5..16] == [
+      "    1.000s  pause 0@1s+2.01s starts",
+      "    1.000s  node 1 sends #1.2 to 0",
+      "    2.000s  node 1 sends #1.3 to 0",
+      "    3.000s  node 1 sends #1.4 to 0",
+      "    3.010s  pause 0@1s+2.01s ends",
+      "    3.010s  node 0 sends #1.2 to 1",
+      "    3.010s  node 0 gets #1.2 from 1",
+      "    3.010s  node 0 gets #1.3 from 1",
+      "    3.010s  node 0 gets #1.4 from 1",
+      "    3.020s  node 1 gets #1.2 from 0",
+      "",
+    ]
+  })
+}
+
+test "pauses that can't happen are refused" with scenarios {
+  with_tool(() => {
+    expect run_command("--pause 5@1s+1s") == refusal(`--pause "5@1s+1s": the nodes are 0 to 4`)
+    expect run_command("--duration 1m --pause 1@60s+5s")
+      == refusal(`--pause "1@1m0s+5s": the run is over by then`)
+    expect run_command("--pause {each("1@1s", "1@1s+0s", "all@1s+1s", "0,1@1s+1s")}")
+      == refusal("--pause must be NODE@START+LENGTH with a length above 0, such as 2@90s+4s")
+  })
+}

@@ -9,8 +9,16 @@ import ./network { Change }
 import ./suspicion { Tuning }
 import ./trial { Traffic }
 
-data Message { due: Int, sender: Int, receiver: Int, incarnation: Int, sequence: Int }
-data Process { is_up: Bool = true, incarnation: Int = 1, started: Int = 0 }
+// It's heard later than it's due if it has to wait.
+data Message { due: Int, heard: Int, sender: Int, receiver: Int, incarnation: Int, sequence: Int }
+
+data Process {
+  is_up: Bool = true,
+  incarnation: Int = 1,
+  started: Int = 0,
+  sequence: Int = 0,
+  next_send: Int = 0,
+}
 
 // When a watcher started or stopped suspecting a peer: (time, watcher, peer, is suspected).
 type Opinion = (Int, Int, Int, Bool)
@@ -36,13 +44,14 @@ fn count_ignored(edit traffic: Traffic, message: Message, log: [Message]) {
   }
 }
 
-fn is_suspicious(log: [Message], started: Int, now: Int, tuning: Tuning) -> Bool {
+// `paused` says whether the watcher is paused in each millisecond.
+fn is_suspicious(log: [Message], started: Int, paused: [Bool], now: Int, tuning: Tuning) -> Bool {
   heard = log.filter(message => message.due >= started)
   var gaps = List<Int>()
   for at in 1..heard.size {
-    if heard[at].incarnation == heard[at - 1].incarnation {
-      gaps.push(heard[at].due - heard[at - 1].due)
-    }
+    (first, second) = (heard[at - 1], heard[at])
+    if paused[first.due..second.due + 1].has(true) { continue }
+    if second.incarnation == first.incarnation { gaps.push(second.due - first.due) }
   }
 
   // A guessed gap is 0 or two intervals, at even odds. To keep them whole, every gap goes in twice.
@@ -57,7 +66,7 @@ fn is_suspicious(log: [Message], started: Int, now: Int, tuning: Tuning) -> Bool
   var deviation = 0
   while (deviation + 1) * (deviation + 1) * n * n * n <= scatter { deviation += 1 }
 
-  silence = now - (heard.last()?.due else started)
+  silence = paused[(heard.last()?.heard else started)..now].count(is_paused => not is_paused)
   100 * (silence - total / n) > tuning.threshold.units * (deviation + tuning.margin)
 }
 
@@ -92,25 +101,38 @@ fn modeled_run(scenario: Scenario, tuning: Tuning) -> Modeled {
     }
   }
 
+  paused = List.filled_by(scenario.size, node => List.filled_by(scenario.duration, now => {
+    scenario.incidents.pauses.any(pause => pause.node == node and is_during(pause.period, now))
+  }))
+
   var processes = List.filled(scenario.size, Process {})
   var messages = List<Message>(), opinions = List<Opinion>(), traffic = Traffic {}
   for now in 0..scenario.duration {
     for outage in outages {
       edit process = processes[outage.node]
       if outage.downtime is some(downtime) and outage.start + downtime == now {
-        process = Process { incarnation: process.incarnation + 1, started: now }
+        process = Process { incarnation: process.incarnation + 1, started: now, next_send: now }
         suspected.retain(((watcher, _)) => watcher != outage.node)
       }
     }
 
     for outage in outages {
-      if outage.start == now { processes[outage.node].is_up = false }
+      if outage.start != now { continue }
+      processes[outage.node].is_up = false
+      messages.retain(message => message.receiver != outage.node or message.due >= now)
+    }
+
+    var senders = Set<Int>()
+    for node, edit process in processes {
+      if not process.is_up or paused[node][now] or now < process.next_send { continue }
+      process.sequence += 1
+      process.next_send = now + tuning.interval
+      _ = senders.add(node)
     }
 
     for (sender, receiver), edit link in links {
       process = processes[sender]
-      if not process.is_up or (now - process.started) % tuning.interval != 0 { continue }
-      sequence = (now - process.started) / tuning.interval
+      if not senders.has(sender) { continue }
       delays: List<Int> = match link.transmit(burst_settings(scenario, sender, receiver, now)) {
         _ if is_cut(scenario, sender, receiver, now) => []
         :lost => []
@@ -124,18 +146,25 @@ fn modeled_run(scenario: Scenario, tuning: Tuning) -> Modeled {
       for delay in delays {
         messages.push(Message {
           due: now + delay,
+          heard: now + delay,
           sender,
           receiver,
           incarnation: process.incarnation,
-          sequence,
+          sequence: process.sequence,
         })
       }
     }
 
+    for edit message in messages {
+      is_waiting = processes[message.receiver].is_up and paused[message.receiver][now]
+      if message.heard == now and is_waiting { message.heard += 1 }
+    }
+
+    arrivals = messages.filter(message => message.heard == now).sorted_by(message => message.due)
     for (watcher, about), edit log in logs {
-      if not processes[watcher].is_up { continue }
-      for message in messages {
-        if (message.due, message.receiver, message.sender) != (now, watcher, about) { continue }
+      if not processes[watcher].is_up or paused[watcher][now] { continue }
+      for message in arrivals {
+        if (message.receiver, message.sender) != (watcher, about) { continue }
         if is_news(message, log) {
           log.push(message)
         } else {
@@ -143,7 +172,7 @@ fn modeled_run(scenario: Scenario, tuning: Tuning) -> Modeled {
         }
       }
 
-      is_suspected = is_suspicious(log, processes[watcher].started, now, tuning)
+      is_suspected = is_suspicious(log, processes[watcher].started, paused[watcher], now, tuning)
       if is_suspected == suspected.has((watcher, about)) { continue }
       opinions.push((now, watcher, about, is_suspected))
       if is_suspected {
@@ -153,7 +182,7 @@ fn modeled_run(scenario: Scenario, tuning: Tuning) -> Modeled {
       }
     }
 
-    messages.retain(message => message.due > now)
+    messages.retain(message => message.heard > now)
   }
 
   Modeled { opinions, traffic }

@@ -2,7 +2,7 @@
 import cli
 import ./cluster { ClusterSize, Scenario }
 import ./gaps { GapCount }
-import ./incidents { Burst, Incidents, Partition, Period }
+import ./incidents { Burst, Incidents, Partition, Pause, Period }
 import ./network { Conditions, Network, Override, Percent }
 import ./node { NodeId }
 import ./outages { Outage, Plan }
@@ -44,6 +44,7 @@ pub data Options {
   // change some links for a while, as --link does: 2-all:loss=40,jitter=2s@5m+1m
   bursts: List<Burst>,
   partitions: List<Partition>,  // cut some nodes off from the rest for a while: 0,1@10m+30s
+  pauses: List<Pause>,  // freeze a node for a while, as garbage collection does: 2@90s+4s
   trace: Detail?,  // list the incidents, crashes, restarts and suspicions, or every heartbeat too
   show_links: Bool,  // list what each node has learned of each peer by the end
 }
@@ -56,7 +57,8 @@ pub Options is cli.Cli {
   trace as "--trace",
   crashes as "--crash NODE@TIME",
   bursts as "--burst LINK@TIME+LENGTH",
-  partitions as "--partition NODES@TIME+LENGTH"
+  partitions as "--partition NODES@TIME+LENGTH",
+  pauses as "--pause NODE@TIME+LENGTH"
 }
 
 fn millis(span: Duration) -> Millis { to_millis(span) else panic("a span's type checks its range") }
@@ -90,6 +92,12 @@ pub fn Options.problem(self) -> LogLine? {
   for partition in @partitions {
     if (@side_problem(partition.nodes) else @period_problem(partition.period)) is some(problem) {
       return "--partition {partition}: {problem}"
+    }
+  }
+
+  for pause in @pauses {
+    if (@node_problem(pause.node) else @period_problem(pause.period)) is some(problem) {
+      return "--pause {pause}: {problem}"
     }
   }
 
@@ -146,7 +154,7 @@ pub fn Options.scenario(self) -> Scenario {
     duration: millis(@duration),
     network: Network { conditions, overrides: @links },
     plan: @plan(),
-    incidents: Incidents { bursts: @bursts, partitions: @partitions },
+    incidents: Incidents { bursts: @bursts, partitions: @partitions, pauses: @pauses },
   }
 }
 
