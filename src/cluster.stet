@@ -27,6 +27,7 @@ pub type Event =
   | restarted(NodeId, incarnation: Int)
   | sent(Heartbeat, receiver: NodeId, Fate)
   | arrived(Heartbeat, receiver: NodeId, Verdict?)  // There's no verdict if the receiver is down.
+  | counted(Heartbeat, receiver: NodeId, patience: Int)  // the patience just after it
   | suspected(watcher: NodeId, about: NodeId, Score)
   | cleared(watcher: NodeId, about: NodeId)
 
@@ -133,13 +134,16 @@ fn Cluster.new(scenario: Scenario, tuning: Tuning) -> Cluster {
 fn Cluster.start(edit self, id: NodeId) {
   @agenda.add(@now, :send(id, @hosts[id].node.last_sent.incarnation))
   for about in 0..@hosts.size {
-    if about != id { @set_timer(id, about) }
+    if about != id { _ = @set_timer(id, about) }
   }
 }
 
 // Earlier timers aren't canceled, since a check that comes before the deadline does nothing.
-fn Cluster.set_timer(edit self, watcher: NodeId, about: NodeId) {
-  @agenda.add(@hosts[watcher].node.deadline(about), :check(watcher, about))
+// Returns that deadline.
+fn Cluster.set_timer(edit self, watcher: NodeId, about: NodeId) -> Int {
+  deadline = @hosts[watcher].node.deadline(about)
+  @agenda.add(deadline, :check(watcher, about))
+  deadline
 }
 
 fn Cluster.perform<E>(edit self, task: Task, emit: fn(Event) fails E) {
@@ -164,7 +168,7 @@ fn Cluster.wake(edit self, id: NodeId) {
   @agenda.add(@now, :catch_up(id))
   for about in 0..@hosts.size {
     // A suspected peer's deadline is in the past.
-    if about != id and not @hosts[id].node.peers[about].is_suspected { @set_timer(id, about) }
+    if about != id and not @hosts[id].node.peers[about].is_suspected { _ = @set_timer(id, about) }
   }
 }
 
@@ -242,7 +246,8 @@ fn Cluster.hear<E>(
   verdict = host.node.receive(heartbeat, @now, has_waited)
   emit(:arrived(heartbeat, receiver, verdict))
   if not verdict.counts { return }
-  @set_timer(receiver, heartbeat.sender)
+  deadline = @set_timer(receiver, heartbeat.sender)
+  emit(:counted(heartbeat, receiver, deadline - @now - 1))
   if was_suspected { emit(:cleared(receiver, heartbeat.sender)) }
 }
 

@@ -21,7 +21,9 @@ fn events_of(scenario: Scenario, with_tuning: Tuning = tuning) -> List<(Millis, 
   events
 }
 
-fn is_message(event: Event) -> Bool { event is :sent(_, _, _) | :arrived(_, _, _) }
+fn is_message(event: Event) -> Bool {
+  event is :sent(_, _, _) | :arrived(_, _, _) | :counted(_, _, _)
+}
 
 fn changes_of(scenario: Scenario, with_tuning: Tuning = tuning) -> List<(Millis, Event)> {
   events_of(scenario, with_tuning).filter(((_, event)) => not is_message(event))
@@ -68,7 +70,9 @@ test "tuning changes nothing about the messages or the crashes" (seed: Int) {
     == events_of(scenario, hasty).filter(((_, event)) => not is_opinion(event))
 }
 
-fn is_opinion(event: Event) -> Bool { event is :suspected(_, _, _) | :cleared(_, _) }
+fn is_opinion(event: Event) -> Bool {
+  event is :suspected(_, _, _) | :cleared(_, _) | :counted(_, _, _)
+}
 
 // Node 0 stays up, so it never gets a copy without having had the original.
 test "repeating every message changes nothing that a watcher thinks" (seed: Int) {

@@ -98,6 +98,15 @@ pub fn Incident.period(self) -> Period {
   }
 }
 
+// Whether it troubles the link between two different nodes.
+pub fn Incident.has_link(self, sender: NodeId, receiver: NodeId) -> Bool {
+  match self {
+    :burst(burst) => burst.override.covers(sender, receiver)
+    :partition(partition) => partition.cuts(sender, receiver)
+    :pause(pause) => pause.node == sender
+  }
+}
+
 pub data Incidents {
   bursts: List<Burst> = [],
   partitions: List<Partition> = [],

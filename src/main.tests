@@ -329,3 +329,19 @@ test "pauses that can't happen are refused" with scenarios {
       == refusal("--pause must be NODE@START+LENGTH with a length above 0, such as 2@90s+4s")
   })
 }
+
+test "each incident has three rows at the end of the table" with scenarios {
+  with_tool(() => {
+    incidents = "--pause 1@20.5s+4s --partition 0@59s+1h"
+    output = output_of("{perfect} --nodes 2 --duration 1m --no-crashes {incidents}")
+    expect output.lines()[20..27].map(line => line.words().list().join(" ")) == [
+      "suspected in partition 0@59s+1h0m0s 0",
+      "first after -",
+      "patience left -",
+      "suspected in pause 1@20.5s+4s 1",
+      "first after 2.111s",
+      "patience left 8.726s",
+      "",
+    ]
+  })
+}

@@ -4,13 +4,22 @@
 // given.
 import ./cluster { Scenario }
 import ./drawn { Setup }
-import ./incidents { Period }
+import ./impact { Impact }
+import ./incidents { Incident, Period }
 import ./network { Change }
 import ./suspicion { Tuning }
 import ./trial { Traffic }
 
 // It's heard later than it's due if it has to wait.
-data Message { due: Int, heard: Int, sender: Int, receiver: Int, incarnation: Int, sequence: Int }
+data Message {
+  sent: Int,
+  due: Int,
+  heard: Int,
+  sender: Int,
+  receiver: Int,
+  incarnation: Int,
+  sequence: Int,
+}
 
 data Process {
   is_up: Bool = true,
@@ -23,7 +32,10 @@ data Process {
 // When a watcher started or stopped suspecting a peer: (time, watcher, peer, is suspected).
 type Opinion = (Int, Int, Int, Bool)
 
-data Modeled { opinions: List<Opinion>, traffic: Traffic }
+// What happened on one link. Each heartbeat that counted has the patience just after it.
+data LinkRecord { counted: List<(Message, Int)> = [], false_suspicions: List<Int> = [] }
+
+data Modeled { opinions: List<Opinion>, traffic: Traffic, impacts: List<Impact> }
 
 fn is_news(message: Message, log: [Message]) -> Bool {
   not log.any(known => {
@@ -45,7 +57,7 @@ fn count_ignored(edit traffic: Traffic, message: Message, log: [Message]) {
 }
 
 // `paused` says whether the watcher is paused in each millisecond.
-fn is_suspicious(log: [Message], started: Int, paused: [Bool], now: Int, tuning: Tuning) -> Bool {
+fn mean_and_deviation(log: [Message], started: Int, paused: [Bool], tuning: Tuning) -> (Int, Int) {
   heard = log.filter(message => message.due >= started)
   var gaps = List<Int>()
   for at in 1..heard.size {
@@ -66,17 +78,61 @@ fn is_suspicious(log: [Message], started: Int, paused: [Bool], now: Int, tuning:
   var deviation = 0
   while (deviation + 1) * (deviation + 1) * n * n * n <= scatter { deviation += 1 }
 
-  silence = paused[(heard.last()?.heard else started)..now].count(is_paused => not is_paused)
-  100 * (silence - total / n) > tuning.threshold.units * (deviation + tuning.margin)
+  (total / n, deviation)
+}
+
+fn is_too_long(silence: Int, usual: (Int, Int), tuning: Tuning) -> Bool {
+  (mean, deviation) = usual
+  100 * (silence - mean) > tuning.threshold.units * (deviation + tuning.margin)
+}
+
+fn is_suspicious(log: [Message], started: Int, paused: [Bool], now: Int, tuning: Tuning) -> Bool {
+  since = max(log.last()?.heard else 0, started)
+  silence = paused[since..now].count(is_paused => not is_paused)
+  is_too_long(silence, mean_and_deviation(log, started, paused, tuning), tuning)
+}
+
+fn patience_of(log: [Message], started: Int, paused: [Bool], tuning: Tuning) -> Int {
+  usual = mean_and_deviation(log, started, paused, tuning)
+  var silence = 0
+  while not is_too_long(silence + 1, usual, tuning) { silence += 1 }
+  silence
 }
 
 fn is_during(period: Period, now: Int) -> Bool { 0 <= now - period.start < period.length }
 
+fn is_link_of(incident: Incident, sender: Int, receiver: Int) -> Bool {
+  match incident {
+    :burst(burst) => (burst.override.sender else sender, burst.override.receiver else receiver)
+      == (sender, receiver)
+    :partition(partition) => partition.nodes.count(id => id == sender or id == receiver) == 1
+    :pause(pause) => pause.node == sender
+  }
+}
+
+fn impact_of(incident: Incident, records: Map<(Int, Int), LinkRecord>) -> Impact {
+  Period { start, length } = incident.period()
+  var waits = List<Int>(), patiences = List<Int>()
+  for (watcher, about), record in records {
+    if not is_link_of(incident, about, watcher) { continue }
+    relief = record.counted.first_where(((message, _)) => message.sent >= start + length)
+    if relief is some((_, patience)) { patiences.push(patience) }
+    for at in record.false_suspicions {
+      if start <= at < (relief?.0.heard else Int.max_value()) { waits.push(at - start) }
+    }
+  }
+
+  Impact {
+    incident,
+    suspicions: waits.size,
+    first_after: waits.min(),
+    patience_left: patiences.max(),
+  }
+}
+
 fn burst_settings(scenario: Scenario, sender: Int, receiver: Int, now: Int) -> List<Change> {
   covering = scenario.incidents.bursts.filter(burst => {
-    is_during(burst.period, now)
-      and (burst.override.sender else sender) == sender
-      and (burst.override.receiver else receiver) == receiver
+    is_during(burst.period, now) and is_link_of(:burst(burst), sender, receiver)
   })
 
   covering.flat_map(burst => burst.override.changes)
@@ -84,8 +140,7 @@ fn burst_settings(scenario: Scenario, sender: Int, receiver: Int, now: Int) -> L
 
 fn is_cut(scenario: Scenario, sender: Int, receiver: Int, now: Int) -> Bool {
   scenario.incidents.partitions.any(partition => {
-    is_during(partition.period, now)
-      and partition.nodes.count(id => id == sender or id == receiver) == 1
+    is_during(partition.period, now) and is_link_of(:partition(partition), sender, receiver)
   })
 }
 
@@ -107,6 +162,7 @@ fn modeled_run(scenario: Scenario, tuning: Tuning) -> Modeled {
 
   var processes = List.filled(scenario.size, Process {})
   var messages = List<Message>(), opinions = List<Opinion>(), traffic = Traffic {}
+  var records = Map<(Int, Int), LinkRecord>()
   for now in 0..scenario.duration {
     for outage in outages {
       edit process = processes[outage.node]
@@ -145,6 +201,7 @@ fn modeled_run(scenario: Scenario, tuning: Tuning) -> Modeled {
       if delays.size == 2 { traffic.copied += 1 }
       for delay in delays {
         messages.push(Message {
+          sent: now,
           due: now + delay,
           heard: now + delay,
           sender,
@@ -163,20 +220,24 @@ fn modeled_run(scenario: Scenario, tuning: Tuning) -> Modeled {
     arrivals = messages.filter(message => message.heard == now).sorted_by(message => message.due)
     for (watcher, about), edit log in logs {
       if not processes[watcher].is_up or paused[watcher][now] { continue }
+      started = processes[watcher].started
+      edit record = records.get_or_insert((watcher, about), LinkRecord {})
       for message in arrivals {
         if (message.receiver, message.sender) != (watcher, about) { continue }
         if is_news(message, log) {
           log.push(message)
+          record.counted.push((message, patience_of(log, started, paused[watcher], tuning)))
         } else {
           count_ignored(edit traffic, message, log)
         }
       }
 
-      is_suspected = is_suspicious(log, processes[watcher].started, paused[watcher], now, tuning)
+      is_suspected = is_suspicious(log, started, paused[watcher], now, tuning)
       if is_suspected == suspected.has((watcher, about)) { continue }
       opinions.push((now, watcher, about, is_suspected))
       if is_suspected {
         _ = suspected.add((watcher, about))
+        if processes[about].is_up { record.false_suspicions.push(now) }
       } else {
         _ = suspected.swap_remove((watcher, about))
       }
@@ -185,10 +246,13 @@ fn modeled_run(scenario: Scenario, tuning: Tuning) -> Modeled {
     messages.retain(message => message.heard > now)
   }
 
-  Modeled { opinions, traffic }
+  impacts = scenario.incidents.all().map(incident => impact_of(incident, records))
+  Modeled { opinions, traffic, impacts }
 }
 
-test "every suspicion starts and ends when the model says, and the traffic matches" (setup: Setup) {
+test "the suspicions, the traffic and the impact of each incident are what the model says" (
+  setup: Setup,
+) {
   var opinions = List<Opinion>()
   real = trial.run(setup.scenario(), setup.tuning(), (at, event) => {
     if event is :suspected(watcher, about, _) { opinions.push((at, watcher, about, true)) }
@@ -198,4 +262,5 @@ test "every suspicion starts and ends when the model says, and the traffic match
   modeled = modeled_run(setup.scenario(), setup.tuning())
   expect opinions.sorted() == modeled.opinions
   expect real.traffic == modeled.traffic
+  expect real.impacts == modeled.impacts
 }

@@ -6,6 +6,8 @@ import ./units { Millis }
 // What a heartbeat carries. The sequence number starts again with each incarnation.
 pub data Stamp { incarnation: Int, sequence: Int }
 
+pub Stamp is Ordered
+
 pub table Verdict | counts: Bool {
   fresh           | true   // the first heartbeat, or a later one of the known incarnation
   restarted       | true   // from a newer incarnation

@@ -1,6 +1,7 @@
 // Puts the trials' measurements into words.
 import unicode
 import ./cluster { Scenario }
+import ./impact { Impact }
 import ./scorecard { Results }
 import ./suspicion
 import ./trial { Traffic, Trial }
@@ -38,7 +39,7 @@ fn comparison(trials: [Trial]) -> Text {
 fn measures(trial: Trial) -> List<(Text, Text)> {
   Results { detection, mistakes } = trial.results
   times = detection.noticed.sorted()
-  [
+  totals: List<(Text, Text)> = [
     ("threshold", "{trial.tuning.threshold}"),
     ("crashes noticed (once per watcher)", "{times.size}"),
     ("  mean time", mean_time(times.sum(time => i128(time)), times.size)),
@@ -58,6 +59,16 @@ fn measures(trial: Trial) -> List<(Text, Text)> {
       "  added share of healthy time",
       ratio(100 * mistakes.lingering_time, mistakes.healthy_time, "%"),
     ),
+  ]
+
+  totals + trial.impacts.flat_map(impact_measures)
+}
+
+fn impact_measures(impact: Impact) -> List<(Text, Text)> {
+  [
+    ("suspected in {impact.incident}", "{impact.suspicions}"),
+    ("  first after", time_if_any(impact.first_after)),
+    ("  patience left", time_if_any(impact.patience_left)),
   ]
 }
 
@@ -85,6 +96,10 @@ pub fn links(trial: Trial) -> Text {
 
   columns = unicode.format_table(rows, List.filled(rows[0].size, unicode.Align.right))
   "links at threshold {trial.tuning.threshold}\n{columns}"
+}
+
+fn time_if_any(time: Int?) -> Text {
+  if time is some(known) { format_seconds(known) } else { nothing_to_measure }
 }
 
 fn mean_time(total: i128, count: Int) -> Text {

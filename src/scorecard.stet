@@ -41,7 +41,7 @@ type OpenMistake = false_since(Millis) | lingering_since(Millis)
 type View { is_suspected: Bool = false, mistake: OpenMistake? = none, crash: OpenCrash? = none }
 
 pub type Scorecard {
-  is_up: List<Bool>,
+  pub readonly is_up: List<Bool>,
   views: List<List<View>>,  // by watcher, and then peer
   last_change: Millis = 0,  // the latest crash or restart
   results: Results = Results {},
@@ -101,7 +101,7 @@ pub fn Scorecard.observe(edit self, now: Millis, event: Event) {
       @views[watcher][about].is_suspected = false
       @views[watcher][about].end_mistake(now, edit @results.mistakes)
     }
-    :started(_) | :ended(_) | :sent(_, _, _) | :arrived(_, _, _) => {}
+    :started(_) | :ended(_) | :sent(_, _, _) | :arrived(_, _, _) | :counted(_, _, _) => {}
   }
 }
 

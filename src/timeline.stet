@@ -10,7 +10,16 @@ import ./units { Millis, format_seconds }
 pub type Detail = changes | messages
 
 pub fn Detail.shows(self, event: Event) -> Bool {
-  self is :messages or event is not :sent(_, _, _) | :arrived(_, _, _)
+  match event {
+    :sent(_, _, _) | :arrived(_, _, _) => self is :messages
+    :counted(_, _, _) => false  // Its arrival has a line.
+    :started(_)
+      | :ended(_)
+      | :crashed(_)
+      | :restarted(_, _)
+      | :suspected(_, _, _)
+      | :cleared(_, _) => true
+  }
 }
 
 pub fn line(now: Millis, event: Event, incidents: [Incident]) -> Text {
@@ -31,6 +40,7 @@ fn describe(event: Event, incidents: [Incident]) -> Text {
       "node {receiver} gets {stamp(heartbeat)} from {heartbeat.sender}{describe_verdict(verdict)}"
     :arrived(heartbeat, receiver, none) =>
       "node {receiver} is down, and misses {stamp(heartbeat)} from {heartbeat.sender}"
+    :counted(_, _, _) => panic("no trace shows it")
   }
 }
 

@@ -1,5 +1,6 @@
 // One run of a scenario with one tuning, and all that was measured in it.
 import ./cluster { Event, Scenario }
+import ./impact { Impact, ImpactMeter }
 import ./node { Node }
 import ./scorecard { Results, Scorecard }
 import ./suspicion { Tuning }
@@ -32,17 +33,31 @@ fn Traffic.observe(edit self, event: Event) {
 }
 
 // The nodes are as they were when the run ended, or when they last crashed if they're down.
-pub data Trial { tuning: Tuning, traffic: Traffic, results: Results, nodes: List<Node> }
+pub data Trial {
+  tuning: Tuning,
+  traffic: Traffic,
+  results: Results,
+  impacts: List<Impact> = [],
+  nodes: List<Node>,
+}
 
 // Passes each event on to `observe` as it happens.
 pub fn run<E>(scenario: Scenario, tuning: Tuning, observe: fn(Millis, Event) fails E) -> Trial
     uses nothing {
   var scorecard = Scorecard(scenario.size), traffic = Traffic {}
+  var meter = ImpactMeter(scenario.size, scenario.incidents.all())
   nodes = cluster.run(scenario, tuning, (now, event) => {
     scorecard.observe(now, event)
+    meter.observe(now, event, scorecard.is_up)
     traffic.observe(event)
     observe(now, event)
   })
 
-  Trial { tuning, traffic, results: scorecard.finish(scenario.duration), nodes }
+  Trial {
+    tuning,
+    traffic,
+    results: scorecard.finish(scenario.duration),
+    impacts: meter.impacts,
+    nodes,
+  }
 }
