@@ -345,3 +345,72 @@ test "each incident has three rows at the end of the table" with scenarios {
     ]
   })
 }
+
+const exact = "--loss 0 --repeat 0 --jitter 0s --repeat-delay 0s"
+
+// Runs the arguments, and then the replay line, which leaves out what's only shown.
+fn expect_output(arguments: Str, shown: Str, expected: [u8]) {
+  output = output_of("{exact} {arguments} {shown}".trim())
+  expect output.bytes == expected
+  expect output_of("{row(output, "replay with:").join(" ")} {shown}".trim()) == output
+}
+
+const partition_output: [u8] = embed "../test/partition.out"
+
+test "a partition slows the detection of a later crash" with scenarios {
+  with_tool(() => {
+    arguments = "--nodes 4 --duration 2m --threshold 2 --threshold 8 --crash 3@1m10.5s "
+      + "--partition 0,1@30s+20s"
+    expect_output(arguments, "", partition_output)
+  })
+}
+
+const pause_output: [u8] = embed "../test/pause.out"
+
+test "a pause is ridden out by a high threshold, and not by a low one" with scenarios {
+  with_tool(() => {
+    arguments =
+      "--nodes 2 --duration 40s --threshold 8 --threshold 20 --no-crashes --pause 1@20.5s+4s"
+    expect_output(arguments, "--trace changes --show-links", pause_output)
+  })
+}
+
+const paused_watcher_output: [u8] = embed "../test/paused_watcher.out"
+
+test "a watcher's touching pauses put off its suspicion as one" with scenarios {
+  with_tool(() => {
+    arguments = "--nodes 2 --duration 40s --threshold 8 --crash 1@20.5s --pause 0@24s+3s "
+      + "--pause 0@21s+3s"
+    expect_output(arguments, "--trace changes --show-links", paused_watcher_output)
+  })
+}
+
+const paused_restart_output: [u8] = embed "../test/paused_restart.out"
+
+test "a node that restarts during its pause is paused at once" with scenarios {
+  with_tool(() => {
+    arguments = "--nodes 2 --duration 40s --threshold 8 --crash 1@20s+2s --pause 1@15.5s+10s"
+    expect_output(arguments, "--trace changes --show-links", paused_restart_output)
+  })
+}
+
+const mixed_incidents_output: [u8] = embed "../test/mixed_incidents.out"
+
+test "a suspicion may count under several incidents" with scenarios {
+  with_tool(() => {
+    arguments = "--nodes 2 --duration 40s --threshold 8 --link 1-0:delay=50ms --no-crashes "
+      + "--partition 1@30s+1m --burst all-all:delay=4.5s,repeat=100@15s+3s "
+      + "--burst 1-0:delay=700ms@15s+20s"
+    expect_output(arguments, "--trace changes --show-links", mixed_incidents_output)
+  })
+}
+
+const overlapping_bursts_output: [u8] = embed "../test/overlapping_bursts.out"
+
+test "the last burst wins where two overlap" with scenarios {
+  with_tool(() => {
+    arguments = "--nodes 3 --duration 30s --threshold 8 --no-crashes "
+      + "--burst 2-all:loss=100@12s+2s --burst 2-0:loss=0@13s+1s"
+    expect_output(arguments, "--show-links", overlapping_bursts_output)
+  })
+}

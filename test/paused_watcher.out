@@ -1,0 +1,41 @@
+events at threshold 8.00
+   20.500s  node 1 crashes
+   21.000s  pause 0@21s+3s starts
+   24.000s  pause 0@21s+3s ends
+   24.000s  pause 0@24s+3s starts
+   27.000s  pause 0@24s+3s ends
+   28.621s  node 0 suspects 1, with a score of 8.01
+
+2 nodes for 40s, with 1 crash
+heartbeats: 55 sent, 0 lost, 0 delivered twice
+ignored: 0 repeated, 0 outdated, 0 from an older incarnation
+
+threshold                              8.00
+crashes noticed (once per watcher)        1
+  mean time                          8.121s
+  median time                        8.121s
+  95th percentile                    8.121s
+  longest time                       8.121s
+already suspected before the crash        0
+back before it was suspected              0
+watcher or run stopped first              0
+healthy nodes suspected                   0
+  per link per hour                  0.0000
+  mean length                             -
+  share of healthy time             0.0000%
+still suspected after a restart           0
+  mean wait                               -
+  added share of healthy time       0.0000%
+suspected in pause 0@24s+3s               0
+  first after                             -
+  patience left                           -
+suspected in pause 0@21s+3s               0
+  first after                             -
+  patience left                           -
+
+links at threshold 8.00
+from  to  gaps    mean  deviation  patience  false suspicions
+   0   1    20  1.000s     0.000s    2.600s                 0
+   1   0    20  1.000s     0.000s    2.600s                 0
+
+replay with: --nodes 2 --duration 40s --seed 1 --interval 1s --margin 200ms --window 100 --warm-up 10 --threshold 8.00 --loss 0.00 --repeat 0.00 --delay 20ms --jitter 0s --repeat-delay 0s --crash 1@20.5s --pause 0@24s+3s --pause 0@21s+3s
