@@ -234,7 +234,7 @@ fn Cluster.catch_up<E>(edit self, id: NodeId, emit: fn(Event) fails E) {
   }
 }
 
-fn Cluster.hear<E>(
+inline fn Cluster.hear<E>(
   edit self,
   heartbeat: Heartbeat,
   receiver: NodeId,

@@ -48,7 +48,7 @@ pub fn run<E>(scenario: Scenario, tuning: Tuning, observe: fn(Millis, Event) fai
   var meter = ImpactMeter(scenario.size, scenario.incidents.all())
   nodes = cluster.run(scenario, tuning, (now, event) => {
     scorecard.observe(now, event)
-    meter.observe(now, event, scorecard.is_up)
+    if not meter.impacts.is_empty() { meter.observe(now, event, scorecard.is_up) }
     traffic.observe(event)
     observe(now, event)
   })
