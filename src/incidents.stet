@@ -1,4 +1,6 @@
 // The trouble that a run is put through, and when.
+part proofs/incidents
+
 import ./network { Change, Fate, Link, Override }
 import ./node { NodeId, read_id }
 import ./units { Millis, PositiveMillis, format_time, read_time }
@@ -131,6 +133,8 @@ pub fn Incidents.transmit(
   receiver: NodeId,
   now: Millis,
 ) -> Fate {
+  claim if is_across_partition(self, sender, receiver, now) { result is :lost }
+
   var changes = List<Change>()
   for burst in @bursts {
     if burst.period.has(now) and burst.override.covers(sender, receiver) {
@@ -149,8 +153,21 @@ pub fn Incidents.transmit(
 pub data Freeze { node: NodeId, start: Millis, end: Int }
 
 pub fn Incidents.freezes(self) -> List<Freeze> {
+  claim every node: NodeId, now: Int {
+    is_frozen(result, node, now) == is_paused(@pauses, node, now)
+  }
+
+  in_order = @pauses.sorted_by(pause => (pause.node, pause.period.start))
   var freezes = List<Freeze>()
-  for Pause { node, period } in @pauses.sorted_by(pause => (pause.node, pause.period.start)) {
+  for at, Pause { node, period } in in_order {
+    invariant every id: NodeId, now: Int {
+      is_frozen(freezes, id, now) == is_paused(in_order[..at], id, now)
+    }
+
+    invariant if freezes.last() is some(last) {
+      at > 0 and last.node == in_order[at - 1].node and last.start <= in_order[at - 1].period.start
+    }
+
     if edit freezes.last() is some(last) and last.node == node and period.start <= last.end {
       last.end = max(last.end, period.end())
     } else {

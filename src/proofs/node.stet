@@ -90,3 +90,28 @@ pub proof fn a_peer_with_no_gaps_gets_the_guess(node: Node, about: NodeId) {
   gaps.root_is_at_least(usual.deviation, gaps.squared(tuning.interval), tuning.interval)
   prove usual.deviation == tuning.interval
 }
+
+// A pause puts a peer's deadline off by exactly its length, and isn't in the next gap either.
+pub fn a_pause_is_not_held_against_a_peer(
+  node: Node,
+  paused_at: Millis,
+  woken_at: Millis,
+  next: Heartbeat,
+  heard_at: Millis,
+  has_waited: Bool,
+) -> ProofOnly<Bool> {
+  require paused_at <= woken_at <= heard_at
+  require node.peers.all(watched => watched.silent_since <= paused_at)
+  require next.sender != node.id, next.sender < node.peers.size
+
+  claim result
+
+  var later = copy node
+  later.wake(paused_at, woken_at)
+  delay = later.deadline(next.sender) - node.deadline(next.sender)
+  _ = later.receive(next, heard_at, has_waited)
+  proof_only(
+    delay == woken_at - paused_at
+      and identical(later.peers[next.sender].window, node.peers[next.sender].window)
+  )
+}

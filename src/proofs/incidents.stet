@@ -1,0 +1,53 @@
+// What each incident covers, and that bursts and partitions reach nothing else.
+part of incidents
+
+spec fn is_during(period: Period, now: Int) -> Bool { 0 <= now - period.start < period.length }
+
+spec fn is_in_burst(incidents: Incidents, sender: NodeId, receiver: NodeId, now: Int) -> Bool {
+  any burst in incidents.bursts {
+    is_during(burst.period, now)
+      and (burst.override.sender else sender) == sender
+      and (burst.override.receiver else receiver) == receiver
+  }
+}
+
+spec fn is_across_partition(
+  incidents: Incidents,
+  sender: NodeId,
+  receiver: NodeId,
+  now: Int,
+) -> Bool {
+  any partition in incidents.partitions {
+    is_during(partition.period, now)
+      and partition.nodes.has(sender) != partition.nodes.has(receiver)
+  }
+}
+
+spec fn is_paused(pauses: [Pause], node: NodeId, now: Int) -> Bool {
+  pauses.any(pause => pause.node == node and is_during(pause.period, now))
+}
+
+spec fn is_frozen(freezes: [Freeze], node: NodeId, now: Int) -> Bool {
+  freezes.any(freeze => freeze.node == node and freeze.start <= now < freeze.end)
+}
+
+// The link is left just as it would be with no incidents, so the same holds of the next heartbeat.
+pub fn only_covered_heartbeats_change(
+  incidents: Incidents,
+  link: Link,
+  sender: NodeId,
+  receiver: NodeId,
+  now: Millis,
+) -> ProofOnly<Bool> {
+  claim result
+
+  var stormy = copy link, calm = copy link
+  fate = incidents.transmit(edit stormy, sender, receiver, now)
+  usual = calm.transmit()
+  proof_only(
+    identical(stormy, calm)
+      and (fate == usual
+        or is_in_burst(incidents, sender, receiver, now)
+        or is_across_partition(incidents, sender, receiver, now))
+  )
+}
