@@ -22,10 +22,21 @@ grep -qF 'the output is incomplete' err
 "$PROGRAM" --nodes 200 --duration 50s --crash 7@20s --link 3-all:loss=30 > large
 grep -q '^crashes noticed (once per watcher)  *199$' large
 
+# The same, with every link in trouble. Node 3 is paused, and suspected by all before the partition
+# starts. That leaves 99 nodes and 100 to suspect each other across it.
+"$PROGRAM" --nodes 200 --duration 50s --no-crashes --loss 0 --burst all-all:repeat=50@5s+5s \
+  --partition "$(seq -s , 0 99)@15s+10s" --pause 3@12s+30s > troubled
+grep -q '^suspected in partition 0,1,.*,99@15s+10s  *19800$' troubled
+grep -q '^suspected in pause 3@12s+30s  *199$' troubled
+
 # The longest times and the largest windows don't overflow.
 "$PROGRAM" --duration 10y --interval 30d --uptime 1y --downtime 1y --jitter 10y --margin 10y \
   --repeat-delay 10y --threshold 0 --threshold 10000 --show-links > long
 "$PROGRAM" --duration 10y --interval 10y --uptime 10y --downtime 10y --delay 10y \
   --window 1000000 --warm-up 1000000 --threshold 10000 --show-links > longest
+"$PROGRAM" --duration 10y --interval 30d --uptime 1y --downtime 1y --margin 10y --threshold 10000 \
+  --burst all-all:delay=10y,jitter=10y,repeat-delay=10y,repeat=100@9y+10y --partition 2@1y+1y \
+  --pause 0@0s+10y --pause 1@1y+5y --pause 1@5y+10y --pause 3@1y+8y > long_incidents
+grep -q '^replay with' long_incidents
 grep -q '^replay with' long
 grep -q '^replay with' longest
