@@ -39,6 +39,40 @@ Follow one crash and restart, and see what each node learned of its links:
 The detector's settings never change what the network does, so two tunings with one seed face the
 same losses, delays and crashes.
 
+## Incidents
+
+Three options put the cluster through trouble, from START until just before START+LENGTH. Each can
+be repeated, and NOTES.md has their exact rules.
+
+- `--burst 2-all:loss=40,jitter=2s@5m+1m` changes some links for a while, as `--link` does.
+- `--partition 0,1@10m+30s` loses every heartbeat that's sent between those nodes and the rest.
+- `--pause 2@90s+4s` freezes a node, as garbage collection does. It counts as up, and doesn't hold
+  that time against its peers, though they hold it against the node.
+
+A partition leaves one long gap on each link that it cut, so those links are slow to give up on a
+peer until that gap leaves the window. Here a crash takes 3.7s to notice at worst, but 26.6s if it
+comes 20s after a partition has ended:
+
+    $ out/heartbeat --nodes 4 --duration 2m --crash 3@70s
+    ...
+    crashes noticed (once per watcher)        3
+      mean time                          3.362s
+      median time                        3.661s
+      95th percentile                    3.701s
+      longest time                       3.701s
+    ...
+    $ out/heartbeat --nodes 4 --duration 2m --crash 3@70s --partition 0,1@30s+20s
+    ...
+    crashes noticed (once per watcher)         3
+      mean time                          18.425s
+      median time                        24.971s
+      95th percentile                    26.643s
+      longest time                       26.643s
+    ...
+    suspected in partition 0,1@30s+20s         8
+      first after                         1.989s
+      patience left                      34.534s
+
 ## The score
 
     score = (silence - mean gap) / (standard deviation of the gaps + margin)
@@ -58,6 +92,8 @@ none.
 
 ## Reading the report
 
+- "Delivered twice" counts every heartbeat that the network copies, even if its receiver is down or
+  the run is over before both arrive.
 - A crash is judged once for each other node that was up. It was noticed, or already suspected, or
   the node was back first, or the watcher crashed or the run ended first. Only the first kind is
   timed, so read the times together with the other three counts.
@@ -66,6 +102,27 @@ none.
 - A node that comes back is still suspected until it's heard. That's counted apart, once for each
   watcher, since most of it is the wait for a first heartbeat. Add the two shares to get all the
   time in which live nodes were suspected.
+- An incident's links are those that the burst covers, that the partition cuts, or that lead from
+  the paused node. Each is *troubled* from START until its watcher counts a heartbeat that was sent
+  at or after the incident's end. "Suspected in" counts the false suspicions that began on troubled
+  links, which are in the totals too and may count under several incidents. "First after" is the
+  time from START to the first of them. "Patience left" is the greatest patience that a link had
+  just after the heartbeat that ended its trouble.
+
+## Memory
+
+Every node watches every other, so memory grows with the square of the cluster's size. It also grows
+with the patience, and as the windows fill. With the default settings:
+
+| Nodes | To start | Later |
+|-|-|-|
+| 200 | about 13 MB | 150 MB by 5m |
+| 1,000 | 300 MB | 1.3 GB by 15s |
+| 2,000 | 1.2 GB | |
+| 10,000, the most allowed | about 30 GB (extrapolated, not run) | |
+
+A burst on every link of 1,000 nodes adds about 70 MB, and a pause about 80 bytes for each heartbeat
+that waits.
 
 ## What's proved
 
@@ -75,8 +132,11 @@ none.
   incarnation, even if that node has restarted since. Any other heartbeat ends the silence and the
   suspicion, even if it's a copy or its sender has died, and leaves the other peers alone.
 - A gap is recorded exactly when a heartbeat that counts follows one of the same incarnation, with
-  no restart of the watcher between them. A node that starts or restarts has no gaps and no
-  suspicions, and counts each silence from then.
+  no restart or pause of the watcher between them, and neither of them waited. A node that starts or
+  restarts has no gaps and no suspicions, and counts each silence from then.
+- A node wakes with each silence as long as it was when the pause began, or at 0 if it restarted
+  since, and with the same incarnation, gaps and suspicions. So a pause puts each deadline off by
+  exactly its length, and is in no gap.
 - A peer's estimate is the mean and standard deviation of its most recent gaps, along with the
   guesses during the warm-up. Its score is the formula, on that estimate and that peer's silence,
   and never falls as the silence grows.
@@ -101,6 +161,13 @@ none.
   the end of the run settles those that are open. Which outcome each gets is only tested.
 - A suspicion is counted as false, under its own link, exactly if its peer is up when it starts.
 
+**Incidents**, for calls that return:
+
+- A heartbeat that's sent across a partition is lost, whatever a burst says. One that no burst or
+  partition covers has the fate that it would have without them. Neither kind of incident disturbs a
+  link's later random draws. What a burst does to the heartbeats that it covers is only tested.
+- Merging a node's pauses leaves it frozen at just the moments that one of them covers.
+
 **A run** reads no clock, file or outside randomness.
 
 ## What's checked as it runs
@@ -110,12 +177,17 @@ The program panics if the simulator breaks one of these. That it never does is o
 - A node is only asked about another node of its cluster, at a time no earlier than the start of
   that peer's silence, and its incarnation and sequence number stay within 64 bits.
 - Only a node that's up crashes.
+- A node wakes only after it was paused, and no earlier than the start of any of its silences.
 
 ## What's only tested
 
 - That the simulator delivers each message and makes each check on time, and the counts of
   heartbeats. Small drawn runs, some with crashes and restarts in the same millisecond, are compared
   with a separate model that steps through every millisecond (src/model.tests).
+- That a paused node sends, hears and checks nothing, that it's woken on time and told which
+  heartbeats waited, that a crash drops those, and each incident's three rows. The drawn runs have
+  incidents that overlap, touch and tie with crashes, and the model covers those too.
+- That incidents leave the random crashes alone, and that a run with none prints what it used to.
 - Each crash's outcome and time to notice, the length of false suspicions, those that outlast a
   restart, and the healthy time. On the same kind of runs, they're worked out again from the plan of
   crashes (src/hindsight.tests).
@@ -126,5 +198,6 @@ The program panics if the simulator breaks one of these. That it never does is o
 ## The code
 
 In src/, the rules that a node follows are in `gaps`, `suspicion`, `peer` and `node`. The simulation
-is `network`, `outages` and `cluster`, and `scorecard` and `trial` measure it. The rest is the
-command. src/proofs/ has the rules about patience, and the lemmas that they rest on.
+is `network`, `outages`, `incidents` and `cluster`, and `scorecard`, `impact` and `trial` measure
+it. The rest is the command. src/proofs/ has the rules about patience and incidents, and the lemmas
+that they rest on.
