@@ -1,7 +1,9 @@
 # Notes
 
 ## Open questions about the spec
-None.
+- Does a watcher's own pause count toward `--forget-after`? The ticket says "suspected a peer for
+  TIME without a break", and doesn't mention pauses. Counting one would hold it against the peer,
+  which rule 8 forbids. So it doesn't count, and a pause puts a forgetting off by its length.
 
 ## Rules that must always hold
 1. A repeated or outdated heartbeat never lowers a score or changes the gap estimates.
@@ -16,10 +18,14 @@ None.
    it, a suspicion is called false only if the peer was up, and all the time in which a live node
    was suspected is shown.
 7. The same settings and seed give the same run.
-8. A node never holds its own pause against a peer: that time is in none of its silences or gaps.
+8. A node never holds its own pause against a peer: that time is in none of its silences or gaps,
+   and brings no forgetting nearer.
 9. Incidents leave the random crashes alone. Bursts and partitions change what the network does only
    to the heartbeats that they cover: every other is lost, delayed or copied just as without them.
-10. A run with no incidents prints exactly what it did before there were any.
+10. A run with no incidents prints exactly what it did before there were any, unless it has
+    `--forget-after`. A run without that option prints exactly what it did before there was one.
+11. A silence in which a peer was forgotten never becomes a gap.
+12. Forgetting neither starts nor ends a suspicion.
 
 ## Other rules
 - Every node starts at time 0 as incarnation 1. It sends a heartbeat when it starts or restarts, and
@@ -27,13 +33,15 @@ None.
 - A cluster has 2 to 10,000 nodes.
 - Times are whole milliseconds, up to ten years. Finer or longer ones are refused.
 - Within one millisecond, incidents end first, and then others start. Next come restarts, crashes,
-  sends, the arrivals that waited out a pause, other arrivals and checks. So a heartbeat that
-  arrives right on its deadline is in time, and a crash just as a pause ends drops what was waiting.
+  sends, the arrivals that waited out a pause, other arrivals, checks and forgettings. So a
+  heartbeat that arrives right on its deadline, or just as its sender would be forgotten, is in
+  time, and a crash just as a pause ends drops what was waiting.
 - A node that restarts keeps the newest incarnation and sequence number that it has heard from each
   peer, and forgets its gaps and its suspicions.
 - Rules 1 and 2 go by what the receiver has heard. A heartbeat that's newer than all of that counts,
   even if its sender has died since, or it's a copy of one that the receiver missed.
-- Lost heartbeats make one long gap, which is how a lossy link earns patience.
+- Lost heartbeats make one long gap, which is how a lossy link earns patience, unless the peer was
+  forgotten meanwhile.
 - A window may be as small as 1, though that's too little history for rule 4.
 - A warm-up that's longer than the window ends when the window is full.
 - A node counts a peer's silence from its own start until it hears a heartbeat that counts.
@@ -78,3 +86,17 @@ None.
 - An incident is refused if its length is missing or zero, the run is over by its START, or it names
   an unknown node. So is a burst that `--link` would refuse, and a partition that lists every node,
   or one twice.
+
+### Forgetting
+- With `--forget-after TIME`, a node forgets a peer that it has suspected for TIME without a break.
+  TIME is from 1 ms to ten years. The link's gaps go, and its warm-up begins again.
+- A forgotten peer stays suspected until a heartbeat counts. The node keeps the newest incarnation
+  and sequence number that it has heard from it, as rules 1 and 2 need.
+- A suspicion leads to one forgetting at most, even of a peer that was never heard. If it ends
+  sooner, or its watcher crashes, it leads to none, and the next is timed from its own start.
+- A paused node forgets nobody. Its pause is no break in a suspicion, and adds no time to it. A
+  forgetting that falls due just as a pause starts comes on waking, after what has waited is heard.
+- Both traces show a forgetting. With the option, the row `peers forgotten` counts them all, just
+  ahead of any incident's rows, and the replay line has the option just after `--warm-up`.
+- `--show-links` shows a forgotten peer with no gaps and the warm-up's guess. The link keeps its
+  count of false suspicions.
