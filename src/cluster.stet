@@ -30,6 +30,7 @@ pub type Event =
   | counted(Heartbeat, receiver: NodeId, patience: Int)  // the patience just after it
   | suspected(watcher: NodeId, about: NodeId, Score)
   | cleared(watcher: NodeId, about: NodeId)
+  | forgot(watcher: NodeId, about: NodeId)
 
 type Task =
   | announce_end(IncidentId)
@@ -42,9 +43,10 @@ type Task =
   | catch_up(NodeId)
   | deliver(Heartbeat, receiver: NodeId)
   | check(watcher: NodeId, about: NodeId)
+  | forget(watcher: NodeId, about: NodeId)
 
-// The order of the tasks within one millisecond. Checks come last, so that a heartbeat that arrives
-// right on its deadline is in time.
+// The order of the tasks within one millisecond. Checks and forgettings come last, so that a
+// heartbeat that arrives just as one is due is in time.
 fn Task.rank(self) -> u8 {
   match self {
     :announce_end(_) => 0
@@ -56,6 +58,7 @@ fn Task.rank(self) -> u8 {
     :catch_up(_) => 6
     :deliver(_, _) => 7
     :check(_, _) => 8
+    :forget(_, _) => 9
   }
 }
 
@@ -146,6 +149,11 @@ fn Cluster.set_timer(edit self, watcher: NodeId, about: NodeId) -> Int {
   deadline
 }
 
+// It isn't canceled either, and does nothing if the suspicion ends or a pause puts it off.
+fn Cluster.set_forget_timer(edit self, watcher: NodeId, about: NodeId) {
+  if @hosts[watcher].node.forget_at(about) is some(at) { @agenda.add(at, :forget(watcher, about)) }
+}
+
 fn Cluster.perform<E>(edit self, task: Task, emit: fn(Event) fails E) {
   match task {
     :announce_end(incident) => emit(:ended(incident))
@@ -158,6 +166,7 @@ fn Cluster.perform<E>(edit self, task: Task, emit: fn(Event) fails E) {
     :catch_up(id) => @catch_up(id, emit)
     :deliver(heartbeat, receiver) => @deliver(heartbeat, receiver, emit)
     :check(watcher, about) => @check(watcher, about, emit)
+    :forget(watcher, about) => @forget(watcher, about, emit)
   }
 }
 
@@ -167,8 +176,12 @@ fn Cluster.wake(edit self, id: NodeId) {
   @hosts[id].node.wake(freeze.start, @now)
   @agenda.add(@now, :catch_up(id))
   for about in 0..@hosts.size {
-    // A suspected peer's deadline is in the past.
-    if about != id and not @hosts[id].node.peers[about].is_suspected { _ = @set_timer(id, about) }
+    if about == id { continue }
+    if @hosts[id].node.peers[about].is_suspected() {
+      @set_forget_timer(id, about)
+    } else {
+      _ = @set_timer(id, about)
+    }
   }
 }
 
@@ -242,7 +255,7 @@ inline fn Cluster.hear<E>(
   emit: fn(Event) fails E,
 ) {
   edit host = @hosts[receiver]
-  was_suspected = host.node.peers[heartbeat.sender].is_suspected
+  was_suspected = host.node.peers[heartbeat.sender].is_suspected()
   verdict = host.node.receive(heartbeat, @now, has_waited)
   emit(:arrived(heartbeat, receiver, verdict))
   if not verdict.counts { return }
@@ -254,6 +267,14 @@ inline fn Cluster.hear<E>(
 fn Cluster.check<E>(edit self, watcher: NodeId, about: NodeId, emit: fn(Event) fails E) {
   edit host = @hosts[watcher]
   if host.is_up and host.freeze is none and host.node.check(about, @now) is some(score) {
+    @set_forget_timer(watcher, about)
     emit(:suspected(watcher, about, score))
+  }
+}
+
+fn Cluster.forget<E>(edit self, watcher: NodeId, about: NodeId, emit: fn(Event) fails E) {
+  edit host = @hosts[watcher]
+  if host.is_up and host.freeze is none and host.node.forget_if_due(about, @now) {
+    emit(:forgot(watcher, about))
   }
 }

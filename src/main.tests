@@ -414,3 +414,28 @@ test "the last burst wins where two overlap" with scenarios {
     expect_output(arguments, "--show-links", overlapping_bursts_output)
   })
 }
+
+test "--forget-after is listed, and takes 1 ms to ten years" with scenarios {
+  with_tool(() => {
+    expect output_of("--help").contains("\n  --forget-after TIME ")
+    expect output_of("--duration 1s --forget-after 1ms").contains(" 10 --forget-after 1ms --thr")
+    expect output_of("--duration 1s --forget-after 10y").contains(" --forget-after 87600h0m0s ")
+    for time in ["0s", "1500us", "3650d1ms"] {
+      expect run_command("--forget-after {time}")
+        == refusal("--forget-after: has to be a whole number of milliseconds, from 1ms to 10y")
+    }
+
+    outcome = run_command("--forget-after {each("-1s", "1ms1ns", "5", "never", "")}".trim())
+    expect outcome.exit_code == 2 and outcome.stdout == ""
+    expect outcome.stderr.contains("--forget-after")
+  })
+}
+
+test "both traces show a forgetting, after all else in its millisecond" with scenarios {
+  with_tool(() => {
+    arguments = "{perfect} --nodes 3 --duration 30s --crash 1@20.5s --crash 2@22.5s"
+    output = output_of("{arguments} --forget-after 2s --trace {each("changes", "messages")}")
+    expect output.lines().filter(line => line.starts_with("   24.611s"))
+      == ["   24.611s  node 0 suspects 2, with a score of 8.01", "   24.611s  node 0 forgets 1"]
+  })
+}

@@ -2,6 +2,7 @@
 // - sends its `next_heartbeat` to every peer, once each interval
 // - passes it each heartbeat that arrives
 // - has it `check` a peer when that peer's `deadline` comes
+// - has it `forget_if_due` a suspected peer when that peer's `forget_at` comes
 // - does none of those while it's paused, and then has it `wake`, and passes it what has waited
 part proofs/node
 
@@ -42,7 +43,7 @@ pub spec fn is_unheard_since(watched: Peer, start: Int) -> Bool {
   watched.silent_since == start
     and watched.window.gaps.size == 0
     and not watched.is_timing_gap
-    and not watched.is_suspected
+    and not watched.is_suspected()
 }
 
 // A node of a cluster whose ids run from 0 to `cluster_size - 1`. It starts at time 0.
@@ -96,7 +97,7 @@ pub fn Node.receive(
     @peers[sender].newest == heartbeat.stamp
       and @peers[sender].silent_since == now
       and @peers[sender].is_timing_gap != has_waited
-      and not @peers[sender].is_suspected
+      and not @peers[sender].is_suspected()
   } else {
     identical(self, old self)
   }
@@ -145,14 +146,14 @@ pub fn Node.check(edit self, about: NodeId, now: Millis) -> Score? {
 
   spec before = (old @peers)[about]
   claim (result is not none)
-    == (not before.is_suspected and before.score(@tuning, now) > @tuning.threshold)
-  claim (result is not none) == (not before.is_suspected and now >= (old self).deadline(about))
+    == (not before.is_suspected() and before.score(@tuning, now) > @tuning.threshold)
+  claim (result is not none) == (not before.is_suspected() and now >= (old self).deadline(about))
   claim if result is some(score) {
     score == before.score(@tuning, now) and score > @tuning.threshold
   }
 
   // A check never ends a suspicion, and starting one is all that it can change.
-  claim @peers[about].is_suspected == (before.is_suspected or result is not none)
+  claim @peers[about].is_suspected() == (before.is_suspected() or result is not none)
   claim has_same_history(@peers[about], before)
   claim @last_sent == old @last_sent
   claim every other in 0..@peers.size {
@@ -161,6 +162,20 @@ pub fn Node.check(edit self, about: NodeId, now: Millis) -> Score? {
 
   if not @peers[about].check(@tuning, now) { return none }
   @peers[about].score(@tuning, now)
+}
+
+// When the peer is to be forgotten, if it's suspected and that lasts.
+pub fn Node.forget_at(self, about: NodeId) -> Int? {
+  require about < @peers.size
+
+  @peers[about].forget_at(@tuning)
+}
+
+// Returns true if the peer is forgotten now.
+pub fn Node.forget_if_due(edit self, about: NodeId, now: Millis) -> Bool {
+  require @can_watch(about, now)
+
+  @peers[about].forget_if_due(@tuning, now)
 }
 
 // Carries on after a pause that began at `paused_at`, with each silence where it stood.

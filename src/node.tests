@@ -25,7 +25,7 @@ test "a dead process's last heartbeat can't revive it, even after the watcher re
   watcher.restart(300)
   expect watcher.check(sender.id, 20_000) is not none
   expect watcher.receive(delayed, 20_001) == :superseded
-  expect watcher.peers[sender.id].is_suspected
+  expect watcher.peers[sender.id].is_suspected()
 }
 
 test "a node wakes with its incarnation and its suspicions, and with each deadline put off" {
@@ -33,6 +33,14 @@ test "a node wakes with its incarnation and its suspicions, and with each deadli
   _ = watcher.receive(sender.next_heartbeat(), 10_000)
   expect watcher.check(2, 10_601) is not none
   watcher.wake(11_000, 15_000)
-  expect watcher.deadline(sender.id) == 20_601 + 4000 and watcher.peers[2].is_suspected
+  expect watcher.deadline(sender.id) == 20_601 + 4000 and watcher.peers[2].is_suspected()
   expect watcher.next_heartbeat().stamp == Stamp { incarnation: 1, sequence: 1 }
+}
+
+test "a node forgets a peer that it never heard, unless it restarts first" {
+  var watcher = Node(0, 3, Tuning { ..tuning, forget_after: 2000 })
+  expect watcher.check(1, 10_601) is not none and watcher.check(2, 11_000) is not none
+  expect watcher.forget_if_due(1, 12_601) and watcher.forget_at(2) == 13_000
+  watcher.restart(12_700)
+  expect not watcher.forget_if_due(2, 13_000)
 }

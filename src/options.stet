@@ -26,9 +26,11 @@ pub data Options {
   interval: PositiveSpan = 1s,  // the time between a node's heartbeats
   // suspect a peer whose score is above this (8 by default). Give several to compare them
   thresholds: List<Threshold>,
-  margin: PositiveSpan?,     // added to each deviation (a fifth of the interval by default)
-  window: GapCount = 100,    // how many recent gaps to keep for each peer
-  warm_up: GapCount = 10,    // be more patient with a peer until this many gaps are known
+  margin: PositiveSpan?,   // added to each deviation (a fifth of the interval by default)
+  window: GapCount = 100,  // how many recent gaps to keep for each peer
+  warm_up: GapCount = 10,  // be more patient with a peer until this many gaps are known
+  // forget the gaps of a peer that has been suspected for this long (never by default)
+  forget_after: PositiveSpan?,
   loss: Percent = 5,         // the share of heartbeats that are lost
   repeat: Percent = 2,       // the share of the others that arrive twice
   delay: Span = 20ms,        // the least time that a heartbeat takes
@@ -169,5 +171,6 @@ pub fn Options.tunings(self) -> List<Tuning> {
     margin,
     window: @window,
     warm_up: @warm_up,
+    forget_after: @forget_after.map(millis),
   })
 }

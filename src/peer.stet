@@ -33,6 +33,10 @@ fn judge(stamp: Stamp, newest: Stamp?) -> Verdict {
   if stamp.sequence == known.sequence { :repeated } else { :outdated }
 }
 
+// A suspicion is timed by its silence, of which `after` had passed when it began. So it stands
+// still while the watcher is paused. A peer that's forgotten is still suspected.
+pub type Standing = trusted | suspected(after: Millis) | forgotten
+
 pub type Peer {
   pub readonly newest: Stamp? = none,
   pub readonly window: Window,
@@ -41,9 +45,10 @@ pub type Peer {
   // pauses move it later.
   pub readonly silent_since: Millis,
 
-  // Whether this silence began with a heartbeat that was heard as it arrived, and spans no pause.
+  // Whether this silence began with a heartbeat that was heard as it arrived, and spans no pause
+  // or forgetting.
   pub readonly is_timing_gap: Bool = false,
-  pub readonly is_suspected: Bool = false,
+  pub readonly standing: Standing = :trusted,
 }
   claim if @is_timing_gap { @newest is not none }
 
@@ -52,14 +57,16 @@ pub type Peer {
     if old @newest is some(known) { is_stale(known, @newest) }
   }
 
-// Whether they differ in nothing, except perhaps in being suspected.
+// Whether they differ in nothing, except perhaps in their standing.
 pub spec fn has_same_history(a: Peer, b: Peer) -> Bool {
-  identical(a, Peer { ..b, is_suspected: a.is_suspected })
+  identical(a, Peer { ..b, standing: a.standing })
 }
 
 pub fn Peer.new(tuning: Tuning, now: Millis) -> Peer {
   Peer { window: Window(tuning.window), silent_since: now }
 }
+
+pub fn Peer.is_suspected(self) -> Bool { @standing is not :trusted }
 
 pub spec fn Peer.sample(self, tuning: Tuning) -> Sample {
   @window.sample(tuning.interval, tuning.warm_up)
@@ -97,7 +104,10 @@ pub fn Peer.hear(edit self, stamp: Stamp, now: Millis, has_waited: Bool = false)
   // A stale heartbeat changes nothing at all, and any other ends the silence.
   claim result.counts == not is_stale(stamp, old @newest)
   claim if result.counts {
-    @newest == stamp and @silent_since == now and @is_timing_gap != has_waited and not @is_suspected
+    @newest == stamp
+      and @silent_since == now
+      and @is_timing_gap != has_waited
+      and not @is_suspected()
   } else {
     identical(self, old self)
   }
@@ -124,7 +134,7 @@ pub fn Peer.hear(edit self, stamp: Stamp, now: Millis, has_waited: Bool = false)
   @newest = stamp
   @silent_since = now
   @is_timing_gap = not has_waited
-  @is_suspected = false
+  @standing = :trusted
   verdict
 }
 
@@ -132,12 +142,29 @@ pub fn Peer.hear(edit self, stamp: Stamp, now: Millis, has_waited: Bool = false)
 pub fn Peer.check(edit self, tuning: Tuning, now: Millis) -> Bool {
   require now >= @silent_since
 
-  claim @is_suspected == (old @is_suspected or (old self).score(tuning, now) > tuning.threshold)
-  claim result == (@is_suspected and not old @is_suspected)
+  claim @is_suspected() == (old @is_suspected() or (old self).score(tuning, now) > tuning.threshold)
+  claim result == (@is_suspected() and not old @is_suspected())
   claim has_same_history(self, old self)
 
-  if @is_suspected or now < @deadline(tuning) { return false }
-  @is_suspected = true
+  if @is_suspected() or now < @deadline(tuning) { return false }
+  @standing = :suspected(now - @silent_since)
+  true
+}
+
+// When the peer is to be forgotten, if its suspicion lasts.
+pub fn Peer.forget_at(self, tuning: Tuning) -> Int? {
+  :suspected(after) = @standing else return none
+  @silent_since + after + try tuning.forget_after
+}
+
+// Returns true if the peer is forgotten now. Its newest stamp is kept, or a stale heartbeat could
+// end the suspicion.
+pub fn Peer.forget_if_due(edit self, tuning: Tuning, now: Millis) -> Bool {
+  due = @forget_at(tuning) else return false
+  if now < due { return false }
+  @window = Window(@window.capacity)
+  @is_timing_gap = false
+  @standing = :forgotten
   true
 }
 
@@ -162,7 +189,10 @@ pub spec fn is_woken_from(after: Peer, before: Peer, paused_at: Int, now: Int) -
 // The watcher has restarted, and remembers only the newest stamp.
 pub fn Peer.start_over(edit self, now: Millis) {
   claim @newest == old @newest
-  claim @window.gaps.size == 0 and @silent_since == now and not @is_timing_gap and not @is_suspected
+  claim @window.gaps.size == 0
+    and @silent_since == now
+    and not @is_timing_gap
+    and not @is_suspected()
 
   self = Peer { newest: @newest, window: Window(@window.capacity), silent_since: now }
 }

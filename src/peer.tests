@@ -16,7 +16,7 @@ test "stale heartbeats don't clear a suspicion or touch the gaps" {
   expect peer.hear(stamp(2, 3), 6000) == :repeated
   expect peer.hear(stamp(2, 1), 6000) == :outdated
   expect peer.hear(stamp(1, 999), 6000) == :superseded
-  expect peer.is_suspected and peer.score(tuning, 6000) == 10
+  expect peer.is_suspected() and peer.score(tuning, 6000) == 10
   expect peer.recent_gaps() == [1000, 1000]
 }
 
@@ -46,7 +46,7 @@ test "a suspicion starts once, at the deadline, and a fresh heartbeat ends it" {
   var peer = steady_peer()
   expect peer.deadline(tuning) == 5601
   expect not peer.check(tuning, 5600) and peer.check(tuning, 5601) and not peer.check(tuning, 5602)
-  expect peer.hear(stamp(2, 4), 7000) == :fresh and not peer.is_suspected
+  expect peer.hear(stamp(2, 4), 7000) == :fresh and not peer.is_suspected()
 }
 
 test "a peer that was never heard is suspected too" {
@@ -66,8 +66,8 @@ test "a heartbeat that waited ends a suspicion, but neither ends a gap nor start
   var peer = steady_peer()
   expect peer.check(tuning, 6000)
   peer.wake(6500, 9000)
-  expect peer.hear(stamp(2, 3), 9000, has_waited: true) == :repeated and peer.is_suspected
-  expect peer.hear(stamp(2, 7), 9000, has_waited: true) == :fresh and not peer.is_suspected
+  expect peer.hear(stamp(2, 3), 9000, has_waited: true) == :repeated and peer.is_suspected()
+  expect peer.hear(stamp(2, 7), 9000, has_waited: true) == :fresh and not peer.is_suspected()
   expect peer.hear(stamp(2, 8), 9000, has_waited: true) == :fresh
   expect peer.hear(stamp(2, 9), 9100) == :fresh and peer.recent_gaps() == [1000, 1000]
 }
@@ -77,6 +77,49 @@ test "a watcher that restarts during its pause counts each silence from waking" 
   peer.start_over(5000)
   peer.wake(4000, 9000)
   expect peer.silent_since == 9000
+}
+
+const forgetful = Tuning { ..tuning, forget_after: 5000 }
+
+// It was suspected at 6s, and forgotten at 11s.
+fn forgotten_peer() -> Peer {
+  var peer = steady_peer()
+  expect peer.check(forgetful, 6000) and peer.forget_if_due(forgetful, 11_000)
+  peer
+}
+
+test "a peer is forgotten once, when its suspicion has lasted long enough, and stays suspected" {
+  var peer = steady_peer()
+  expect not peer.forget_if_due(forgetful, 60_000)
+  expect peer.check(forgetful, 6000) and peer.forget_at(forgetful) == 11_000
+  expect not peer.forget_if_due(tuning, 60_000) and not peer.forget_if_due(forgetful, 10_999)
+  expect peer.forget_if_due(forgetful, 11_000) and peer.is_suspected()
+  expect peer.estimate(forgetful) == Peer(forgetful, 0).estimate(forgetful)
+  expect not peer.check(forgetful, 60_000) and not peer.forget_if_due(forgetful, 70_000)
+}
+
+test "the silence in which a peer was forgotten isn't a gap, and the next one is" {
+  var peer = forgotten_peer()
+  expect peer.hear(stamp(2, 20), 20_000) == :fresh and not peer.is_suspected()
+  expect peer.recent_gaps() == []
+  expect peer.hear(stamp(2, 21), 21_100) == :fresh and peer.recent_gaps() == [1100]
+}
+
+test "a forgotten peer's stale heartbeats are still stale" {
+  var peer = forgotten_peer()
+  expect peer.hear(stamp(2, 3), 12_000) == :repeated
+  expect peer.hear(stamp(2, 1), 12_000) == :outdated
+  expect peer.hear(stamp(1, 999), 12_000) == :superseded
+  expect peer.is_suspected()
+}
+
+test "each suspicion is timed from its own start, and without the watcher's pauses" {
+  var peer = steady_peer()
+  expect peer.check(forgetful, 6000)
+  expect peer.hear(stamp(3, 1), 7000) == :restarted and peer.forget_at(forgetful) is none
+  expect peer.check(forgetful, 10_000) and peer.forget_at(forgetful) == 15_000
+  peer.wake(12_000, 42_000)
+  expect peer.forget_at(forgetful) == 45_000
 }
 
 type Few = Int where 1 <= it <= 4

@@ -10,13 +10,14 @@ import ./units { format_time }
 pub fn arguments(scenario: Scenario, tunings: [Tuning]) -> Text {
   require not tunings.is_empty()
 
-  Tuning { interval, threshold: _, margin, window, warm_up } = tunings[0]
+  Tuning { interval, threshold: _, margin, window, warm_up, forget_after } = tunings[0]
   var words: List<Text> = [
     "--nodes {scenario.size} --duration {format_time(scenario.duration)} --seed {scenario.seed}",
     "--interval {format_time(interval)} --margin {format_time(margin)}",
     "--window {window} --warm-up {warm_up}",
   ]
 
+  if forget_after is some(time) { words.push("--forget-after {format_time(time)}") }
   for tuning in tunings { words.push("--threshold {tuning.threshold}") }
   words += network_arguments(scenario.network) + plan_arguments(scenario.plan)
   for incident in scenario.incidents.all() { words.push("--{incident}") }

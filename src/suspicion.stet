@@ -16,6 +16,7 @@ pub data Tuning {
   margin: PositiveMillis,
   window: GapCount,
   warm_up: GapCount,
+  forget_after: PositiveMillis? = none,  // how long a peer is suspected before it's forgotten
 }
 
 pub fn Tuning.prior(self) -> Prior { Prior { interval: @interval, count: @warm_up } }

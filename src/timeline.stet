@@ -18,7 +18,8 @@ pub fn Detail.shows(self, event: Event) -> Bool {
       | :crashed(_)
       | :restarted(_, _)
       | :suspected(_, _, _)
-      | :cleared(_, _) => true
+      | :cleared(_, _)
+      | :forgot(_, _) => true
   }
 }
 
@@ -34,6 +35,7 @@ fn describe(event: Event, incidents: [Incident]) -> Text {
     :restarted(id, incarnation) => "node {id} restarts as incarnation {incarnation}"
     :suspected(watcher, about, score) => "node {watcher} suspects {about}, with a score of {score}"
     :cleared(watcher, about) => "node {watcher} stops suspecting {about}"
+    :forgot(watcher, about) => "node {watcher} forgets {about}"
     :sent(heartbeat, receiver, fate) =>
       "node {heartbeat.sender} sends {stamp(heartbeat)} to {receiver}{describe_fate(fate)}"
     :arrived(heartbeat, receiver, some(verdict)) =>
