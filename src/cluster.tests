@@ -65,13 +65,13 @@ test "a seed repeats its run, and another seed doesn't" (seed: u32) {
 
 test "tuning changes nothing about the messages or the crashes" (seed: Int) {
   scenario = stormy(seed, :random(10_000, 3000))
-  hasty = Tuning { ..tuning, threshold: 0.5, margin: 1, window: 2 }
+  hasty = Tuning { ..tuning, threshold: 0.5, margin: 1, window: 2, forget_after: 500 }
   expect events_of(scenario).filter(((_, event)) => not is_opinion(event))
     == events_of(scenario, hasty).filter(((_, event)) => not is_opinion(event))
 }
 
 fn is_opinion(event: Event) -> Bool {
-  event is :suspected(_, _, _) | :cleared(_, _) | :counted(_, _, _)
+  event is :suspected(_, _, _) | :cleared(_, _) | :forgot(_, _) | :counted(_, _, _)
 }
 
 // Node 0 stays up, so it never gets a copy without having had the original.
@@ -176,4 +176,58 @@ test "however a node is paused, it never suspects a punctual peer or records an 
   })
 
   expect nodes[0].peers[1].window.gaps.all(gap => gap == 1000)
+}
+
+const forgetful = Tuning { ..tuning, forget_after: 3000 }
+
+fn forgetting_times(scenario: Scenario) -> List<Int> {
+  events = events_of(scenario, forgetful)
+  events.filter_map(((at, event)) => if event is :forgot(0, 1) { at } else { none })
+}
+
+// Node 1 is suspected at 7.611s.
+test "a watcher's pause puts a forgetting off by its length, even one that's due as it starts" {
+  crash = Outage { node: 1, start: 5500, downtime: none }
+  expect forgetting_times(paused_pair([], [crash])) == [10_611]
+  expect forgetting_times(paused_pair([pause(0, 10_612, 5000)], [crash])) == [10_611]
+  expect forgetting_times(paused_pair([pause(0, 8000, 500), pause(0, 9000, 1)], [crash]))
+    == [11_112]
+  expect forgetting_times(paused_pair([pause(0, each(7612, 10_611), 5000)], [crash])) == [15_611]
+}
+
+test "a heartbeat that waited out the watcher's pause is in time to stop a forgetting" {
+  crash = Outage { node: 1, start: 5500, downtime: 7000 }
+  expect forgetting_times(paused_pair([], [crash])) == [10_611]
+  expect forgetting_times(paused_pair([pause(0, 10_611, 2000)], [crash])) == []
+}
+
+test "a forgotten peer was suspected, and stays so until it's heard or its watcher restarts" (
+  setup: Setup,
+) {
+  var suspected = Set<(NodeId, NodeId)>(), forgotten = Set<(NodeId, NodeId)>()
+  var last_counted: (NodeId, NodeId)? = none
+  nodes = run(setup.scenario(), setup.tuning(), (_, event) => {
+    match event {
+      :suspected(watcher, about, _) => expect suspected.add((watcher, about))
+      :forgot(watcher, about) =>
+        expect suspected.has((watcher, about)) and forgotten.add((watcher, about))
+      :cleared(watcher, about) => {
+        expect last_counted == (watcher, about) and suspected.swap_remove((watcher, about))
+        _ = forgotten.swap_remove((watcher, about))
+      }
+      :restarted(id, _) => {
+        suspected.retain(((watcher, _)) => watcher != id)
+        forgotten.retain(((watcher, _)) => watcher != id)
+      }
+      else => {}
+    }
+
+    last_counted = if event is :counted(beat, watcher, _) { (watcher, beat.sender) } else { none }
+  })
+
+  for watcher in nodes {
+    for about, watched in watcher.peers {
+      expect watched.is_suspected() == suspected.has((watcher.id, about))
+    }
+  }
 }

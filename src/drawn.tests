@@ -5,6 +5,7 @@ import ./incidents { Burst, Incidents, Partition, Pause, Period }
 import ./network { Change, Conditions, Network, Override }
 import ./outages { Outage, Plan }
 import ./suspicion { Score, Tuning }
+import ./units { PositiveMillis }
 
 pub type Small = Int where 1 <= it <= 12
 pub type Tenths = Int where 0 <= it <= 10
@@ -32,6 +33,7 @@ pub data Setup {
   margin: Small,
   window: Small,
   warm_up: Small,
+  forget_after: Small?,
 }
 
 pub fn Setup.scenario(self) -> Scenario {
@@ -98,7 +100,14 @@ fn some_override(edit rng: random.Rng, size: Nodes) -> Override {
 
 pub fn Setup.tuning(self) -> Tuning {
   threshold = Score.units(35 * @threshold)
-  Tuning { interval: @interval, threshold, margin: @margin, window: @window, warm_up: @warm_up }
+  Tuning {
+    interval: @interval,
+    threshold,
+    margin: @margin,
+    window: @window,
+    warm_up: @warm_up,
+    forget_after: @forget_after.map(size => PositiveMillis((size * size).ceil_div(3))),
+  }
 }
 
 // A node may crash at time 0 or just as it restarts, and be due back as the run ends or after it.

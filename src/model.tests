@@ -35,7 +35,15 @@ type Opinion = (Int, Int, Int, Bool)
 // What happened on one link. Each heartbeat that counted has the patience just after it.
 data LinkRecord { counted: List<(Message, Int)> = [], false_suspicions: List<Int> = [] }
 
-data Modeled { opinions: List<Opinion>, traffic: Traffic, impacts: List<Impact> }
+// (time, watcher, peer)
+type Forgetting = (Int, Int, Int)
+
+data Modeled {
+  opinions: List<Opinion>,
+  forgettings: List<Forgetting>,
+  traffic: Traffic,
+  impacts: List<Impact>,
+}
 
 fn is_news(message: Message, log: [Message]) -> Bool {
   not log.any(known => {
@@ -56,7 +64,8 @@ fn count_ignored(edit traffic: Traffic, message: Message, log: [Message]) {
   }
 }
 
-// `paused` says whether the watcher is paused in each millisecond.
+// `started` is when the watcher started, or started over with this peer. `paused` says whether the
+// watcher is paused in each millisecond.
 fn mean_and_deviation(log: [Message], started: Int, paused: [Bool], tuning: Tuning) -> (Int, Int) {
   heard = log.filter(message => message.due >= started)
   var gaps = List<Int>()
@@ -97,6 +106,12 @@ fn patience_of(log: [Message], started: Int, paused: [Bool], tuning: Tuning) -> 
   var silence = 0
   while not is_too_long(silence + 1, usual, tuning) { silence += 1 }
   silence
+}
+
+// Whether a suspicion that began at `start` has lasted just long enough, without the watcher's
+// pauses. That's so in only one of the milliseconds in which the watcher is running.
+fn is_time_to_forget(start: Int, paused: [Bool], now: Int, tuning: Tuning) -> Bool {
+  tuning.forget_after == paused[start..now].count(is_paused => not is_paused)
 }
 
 fn is_during(period: Period, now: Int) -> Bool { 0 <= now - period.start < period.length }
@@ -162,7 +177,7 @@ fn modeled_run(scenario: Scenario, tuning: Tuning) -> Modeled {
 
   var processes = List.filled(scenario.size, Process {})
   var messages = List<Message>(), opinions = List<Opinion>(), traffic = Traffic {}
-  var records = Map<(Int, Int), LinkRecord>()
+  var records = Map<(Int, Int), LinkRecord>(), forgettings = List<Forgetting>()
   for now in 0..scenario.duration {
     for outage in outages {
       edit process = processes[outage.node]
@@ -220,7 +235,8 @@ fn modeled_run(scenario: Scenario, tuning: Tuning) -> Modeled {
     arrivals = messages.filter(message => message.heard == now).sorted_by(message => message.due)
     for (watcher, about), edit log in logs {
       if not processes[watcher].is_up or paused[watcher][now] { continue }
-      started = processes[watcher].started
+      forgot = forgettings.last_where(((_, by, whom)) => (by, whom) == (watcher, about))
+      started = max(processes[watcher].started, forgot.map(((at, _, _)) => at + 1) else 0)
       edit record = records.get_or_insert((watcher, about), LinkRecord {})
       for message in arrivals {
         if (message.receiver, message.sender) != (watcher, about) { continue }
@@ -232,7 +248,8 @@ fn modeled_run(scenario: Scenario, tuning: Tuning) -> Modeled {
         }
       }
 
-      is_suspected = is_suspicious(log, started, paused[watcher], now, tuning)
+      is_still_forgotten = started > max(processes[watcher].started, log.last()?.heard else 0)
+      is_suspected = is_still_forgotten or is_suspicious(log, started, paused[watcher], now, tuning)
       if is_suspected == suspected.has((watcher, about)) { continue }
       opinions.push((now, watcher, about, is_suspected))
       if is_suspected {
@@ -243,24 +260,36 @@ fn modeled_run(scenario: Scenario, tuning: Tuning) -> Modeled {
       }
     }
 
+    for (watcher, about), _ in logs {
+      if not processes[watcher].is_up or paused[watcher][now] { continue }
+      if not suspected.has((watcher, about)) { continue }
+      latest = opinions.last_where(((_, by, whom, _)) => (by, whom) == (watcher, about))
+      (start, _, _, _) = latest else panic("each suspicion has a start")
+      if is_time_to_forget(start, paused[watcher], now, tuning) {
+        forgettings.push((now, watcher, about))
+      }
+    }
+
     messages.retain(message => message.heard > now)
   }
 
   impacts = scenario.incidents.all().map(incident => impact_of(incident, records))
-  Modeled { opinions, traffic, impacts }
+  Modeled { opinions, forgettings, traffic, impacts }
 }
 
 test "the suspicions, the traffic and the impact of each incident are what the model says" (
   setup: Setup,
 ) {
-  var opinions = List<Opinion>()
+  var opinions = List<Opinion>(), forgettings = List<Forgetting>()
   real = trial.run(setup.scenario(), setup.tuning(), (at, event) => {
     if event is :suspected(watcher, about, _) { opinions.push((at, watcher, about, true)) }
     if event is :cleared(watcher, about) { opinions.push((at, watcher, about, false)) }
+    if event is :forgot(watcher, about) { forgettings.push((at, watcher, about)) }
   })
 
   modeled = modeled_run(setup.scenario(), setup.tuning())
   expect opinions.sorted() == modeled.opinions
+  expect forgettings.sorted() == modeled.forgettings
   expect real.traffic == modeled.traffic
   expect real.impacts == modeled.impacts
 }
