@@ -439,3 +439,63 @@ test "both traces show a forgetting, after all else in its millisecond" with sce
       == ["   24.611s  node 0 suspects 2, with a score of 8.01", "   24.611s  node 0 forgets 1"]
   })
 }
+
+const forgotten_partition_output: [u8] = embed "../test/forgotten_partition.out"
+
+test "forgetting keeps a partition from slowing the detection of a later crash" with scenarios {
+  with_tool(() => {
+    arguments = "--nodes 4 --duration 2m --forget-after 10s --threshold 2 --threshold 8 "
+      + "--crash 3@1m10.5s --partition 0,1@30s+20s"
+    expect_output(arguments, "", forgotten_partition_output)
+  })
+}
+
+const forgotten_crash_output: [u8] = embed "../test/forgotten_crash.out"
+
+test "a forgotten peer has no gaps, and the warm-up's guess" with scenarios {
+  with_tool(() => {
+    arguments = "--nodes 2 --duration 1m --forget-after 5s --threshold 8 " + "--crash 1@20.5s"
+    expect_output(arguments, "--trace changes --show-links", forgotten_crash_output)
+  })
+}
+
+const forgotten_just_in_time_output: [u8] = embed "../test/forgotten_just_in_time.out"
+
+test "a heartbeat that arrives just as its sender would be forgotten is in time" with scenarios {
+  with_tool(() => {
+    arguments = "--nodes 2 --duration 35s --forget-after 7.399s --threshold 7.99 --threshold 8 "
+      + "--no-crashes --burst 1-0:loss=100@21s+9s"
+    expect_output(arguments, "--trace changes --show-links", forgotten_just_in_time_output)
+  })
+}
+
+const forgotten_second_suspicion_output: [u8] = embed "../test/forgotten_second_suspicion.out"
+
+test "a suspicion that ends soon enough leads to no forgetting" with scenarios {
+  with_tool(() => {
+    arguments = "--nodes 2 --duration 1m --forget-after 10s --threshold 8 "
+      + "--crash 1@15.5s+5s --crash 1@30s+25.5s"
+    expect_output(arguments, "--trace changes --show-links", forgotten_second_suspicion_output)
+  })
+}
+
+const forgotten_after_restart_output: [u8] = embed "../test/forgotten_after_restart.out"
+
+test "a watcher that restarts times its next suspicion afresh" with scenarios {
+  with_tool(() => {
+    arguments = "--nodes 2 --duration 1m --forget-after 10s --threshold 8 "
+      + "--crash 1@20.5s --crash 0@30s+2s"
+    expect_output(arguments, "--trace changes --show-links", forgotten_after_restart_output)
+  })
+}
+
+const forgotten_pause_output: [u8] = embed "../test/forgotten_pause.out"
+
+test "a peer that's paused for long is forgotten, and its link keeps its false suspicions"
+    with scenarios {
+  with_tool(() => {
+    arguments = "--nodes 2 --duration 1m30s --forget-after 20s --threshold 8 --no-crashes "
+      + "--pause 1@20.5s+6s --pause 1@30s+40s"
+    expect_output(arguments, "--trace changes --show-links", forgotten_pause_output)
+  })
+}

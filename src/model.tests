@@ -290,6 +290,7 @@ test "the suspicions, the traffic and the impact of each incident are what the m
   modeled = modeled_run(setup.scenario(), setup.tuning())
   expect opinions.sorted() == modeled.opinions
   expect forgettings.sorted() == modeled.forgettings
+  expect real.forgettings == modeled.forgettings.size
   expect real.traffic == modeled.traffic
   expect real.impacts == modeled.impacts
 }

@@ -39,7 +39,7 @@ fn comparison(trials: [Trial]) -> Text {
 fn measures(trial: Trial) -> List<(Text, Text)> {
   Results { detection, mistakes } = trial.results
   times = detection.noticed.sorted()
-  totals: List<(Text, Text)> = [
+  var totals: List<(Text, Text)> = [
     ("threshold", "{trial.tuning.threshold}"),
     ("crashes noticed (once per watcher)", "{times.size}"),
     ("  mean time", mean_time(times.sum(time => i128(time)), times.size)),
@@ -60,6 +60,10 @@ fn measures(trial: Trial) -> List<(Text, Text)> {
       ratio(100 * mistakes.lingering_time, mistakes.healthy_time, "%"),
     ),
   ]
+
+  if trial.tuning.forget_after is not none {
+    totals.push(("peers forgotten", "{trial.forgettings}"))
+  }
 
   totals + trial.impacts.flat_map(impact_measures)
 }

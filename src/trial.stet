@@ -37,6 +37,7 @@ pub data Trial {
   tuning: Tuning,
   traffic: Traffic,
   results: Results,
+  forgettings: Int = 0,
   impacts: List<Impact> = [],
   nodes: List<Node>,
 }
@@ -44,12 +45,13 @@ pub data Trial {
 // Passes each event on to `observe` as it happens.
 pub fn run<E>(scenario: Scenario, tuning: Tuning, observe: fn(Millis, Event) fails E) -> Trial
     uses nothing {
-  var scorecard = Scorecard(scenario.size), traffic = Traffic {}
+  var scorecard = Scorecard(scenario.size), traffic = Traffic {}, forgettings = 0
   var meter = ImpactMeter(scenario.size, scenario.incidents.all())
   nodes = cluster.run(scenario, tuning, (now, event) => {
     scorecard.observe(now, event)
     if not meter.impacts.is_empty() { meter.observe(now, event, scorecard.is_up) }
     traffic.observe(event)
+    if event is :forgot(_, _) { forgettings += 1 }
     observe(now, event)
   })
 
@@ -57,6 +59,7 @@ pub fn run<E>(scenario: Scenario, tuning: Tuning, observe: fn(Millis, Event) fai
     tuning,
     traffic,
     results: scorecard.finish(scenario.duration),
+    forgettings,
     impacts: meter.impacts,
     nodes,
   }
