@@ -7,7 +7,9 @@
 part proofs/node
 
 import ./gaps
-import ./peer { Peer, Stamp, Verdict, has_same_history, is_after, is_stale, is_woken_from }
+import ./peer {
+  Peer, Stamp, Verdict, has_same_history, is_after, is_forgotten_from, is_stale, is_woken_from,
+}
 import ./suspicion { Score, Tuning }
 import ./units { Millis }
 
@@ -28,7 +30,7 @@ pub type Node {
   claim every watched in @peers { watched.window.capacity == @tuning.window }
   claim every method { @id == old @id and @tuning == old @tuning }
 
-  // A node never forgets what it has heard, even when it restarts.
+  // A node keeps each peer's newest stamp, even when it restarts or forgets that peer.
   claim every method {
     @peers.size == old @peers.size and every at in 0..@peers.size {
       if (old @peers)[at].newest is some(known) { is_stale(known, @peers[at].newest) }
@@ -155,6 +157,13 @@ pub fn Node.check(edit self, about: NodeId, now: Millis) -> Score? {
   // A check never ends a suspicion, and starting one is all that it can change.
   claim @peers[about].is_suspected() == (before.is_suspected() or result is not none)
   claim has_same_history(@peers[about], before)
+  claim if result is none { @peers[about].standing == before.standing }
+
+  // Each suspicion is timed from its own start.
+  claim if result is not none and @tuning.forget_after is some(time) {
+    @forget_at(about) == now + time
+  }
+
   claim @last_sent == old @last_sent
   claim every other in 0..@peers.size {
     if other != about { identical(@peers[other], (old @peers)[other]) }
@@ -168,12 +177,32 @@ pub fn Node.check(edit self, about: NodeId, now: Millis) -> Score? {
 pub fn Node.forget_at(self, about: NodeId) -> Int? {
   require about < @peers.size
 
+  claim never panics
+
+  // A peer that's trusted or already forgotten has no such time, and nor has any without the
+  // option.
+  claim (result is not none)
+    == (@peers[about].standing is :suspected(_) and @tuning.forget_after is not none)
+
   @peers[about].forget_at(@tuning)
 }
 
 // Returns true if the peer is forgotten now.
 pub fn Node.forget_if_due(edit self, about: NodeId, now: Millis) -> Bool {
   require @can_watch(about, now)
+
+  claim never panics
+
+  spec before = (old @peers)[about]
+  claim result == ((old self).forget_at(about) is some(due) and now >= due)
+  claim if result { is_forgotten_from(@peers[about], before) } else { identical(self, old self) }
+
+  // Forgetting neither starts nor ends a suspicion.
+  claim @peers[about].is_suspected() == before.is_suspected()
+  claim @last_sent == old @last_sent
+  claim every other in 0..@peers.size {
+    if other != about { identical(@peers[other], (old @peers)[other]) }
+  }
 
   @peers[about].forget_if_due(@tuning, now)
 }

@@ -52,6 +52,9 @@ pub type Peer {
 }
   claim if @is_timing_gap { @newest is not none }
 
+  // Whatever happens to a forgotten peer, the silence that it's in can't become a gap.
+  claim if @standing is :forgotten { @window.gaps.size == 0 and not @is_timing_gap }
+
   // A heartbeat that's stale stays stale, whatever happens next.
   claim every method {
     if old @newest is some(known) { is_stale(known, @newest) }
@@ -145,6 +148,7 @@ pub fn Peer.check(edit self, tuning: Tuning, now: Millis) -> Bool {
   claim @is_suspected() == (old @is_suspected() or (old self).score(tuning, now) > tuning.threshold)
   claim result == (@is_suspected() and not old @is_suspected())
   claim has_same_history(self, old self)
+  claim @standing == if result { :suspected(now - @silent_since) } else { old @standing }
 
   if @is_suspected() or now < @deadline(tuning) { return false }
   @standing = :suspected(now - @silent_since)
@@ -160,12 +164,24 @@ pub fn Peer.forget_at(self, tuning: Tuning) -> Int? {
 // Returns true if the peer is forgotten now. Its newest stamp is kept, or a stale heartbeat could
 // end the suspicion.
 pub fn Peer.forget_if_due(edit self, tuning: Tuning, now: Millis) -> Bool {
+  claim result == ((old self).forget_at(tuning) is some(due) and now >= due)
+  claim if result { is_forgotten_from(self, old self) } else { identical(self, old self) }
+
   due = @forget_at(tuning) else return false
   if now < due { return false }
   @window = Window(@window.capacity)
   @is_timing_gap = false
   @standing = :forgotten
   true
+}
+
+// Whether the gaps are gone, and the newest stamp and the silence are as they were.
+pub spec fn is_forgotten_from(after: Peer, before: Peer) -> Bool {
+  after.standing is :forgotten
+    and after.window.gaps.size == 0
+    and after.window.capacity == before.window.capacity
+    and after.newest == before.newest
+    and after.silent_since == before.silent_since
 }
 
 // The watcher was frozen from `paused_at` until now. If it restarted in that time, it has yet to

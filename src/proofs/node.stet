@@ -115,3 +115,51 @@ pub fn a_pause_is_not_held_against_a_peer(
       and identical(later.peers[next.sender].window, node.peers[next.sender].window)
   )
 }
+
+// A pause puts a forgetting off by exactly its length.
+pub fn a_pause_brings_no_forgetting_nearer(
+  node: Node,
+  about: NodeId,
+  paused_at: Millis,
+  woken_at: Millis,
+) -> ProofOnly<Bool> {
+  require paused_at <= woken_at, about < node.peers.size
+  require node.peers.all(watched => watched.silent_since <= paused_at)
+
+  claim result
+
+  var later = copy node
+  later.wake(paused_at, woken_at)
+  proof_only(
+    if node.forget_at(about) is some(due) {
+      later.forget_at(about) == due + woken_at - paused_at
+    } else {
+      later.forget_at(about) is none
+    }
+  )
+}
+
+// However long ago a peer was forgotten, its next heartbeat leaves it with no gaps. Only one that
+// would have counted anyway ends the suspicion.
+pub fn a_forgotten_peer_returns_as_a_newcomer(
+  node: Node,
+  forgotten_at: Millis,
+  next: Heartbeat,
+  heard_at: Millis,
+  has_waited: Bool,
+) -> ProofOnly<Bool> {
+  require next.sender != node.id, next.sender < node.peers.size
+  require node.peers[next.sender].silent_since <= forgotten_at <= heard_at
+
+  claim result
+
+  var later = copy node
+  is_forgotten = later.forget_if_due(next.sender, forgotten_at)
+  _ = later.receive(next, heard_at, has_waited)
+  returned = later.peers[next.sender]
+  proof_only(
+    not is_forgotten
+      or (returned.window.gaps.size == 0
+        and returned.is_suspected() == is_stale(next.stamp, node.peers[next.sender].newest))
+  )
+}
