@@ -29,6 +29,12 @@ grep -q '^crashes noticed (once per watcher)  *199$' large
 grep -q '^suspected in partition 0,1,.*,99@15s+10s  *19800$' troubled
 grep -q '^suspected in pause 3@12s+30s  *199$' troubled
 
+# Both sides of a long partition forget each other, and nobody forgets a node that's away briefly.
+"$PROGRAM" --nodes 200 --duration 40s --no-crashes --loss 0 --forget-after 10s \
+  --partition "$(seq -s , 0 99)@15s+20s" --pause 3@1s+11s > forgetful
+grep -q '^suspected in pause 3@1s+11s  *199$' forgetful
+grep -q '^peers forgotten  *20000$' forgetful
+
 # The longest times and the largest windows don't overflow.
 "$PROGRAM" --duration 10y --interval 30d --uptime 1y --downtime 1y --jitter 10y --margin 10y \
   --repeat-delay 10y --threshold 0 --threshold 10000 --show-links > long
@@ -40,3 +46,11 @@ grep -q '^suspected in pause 3@12s+30s  *199$' troubled
 grep -q '^replay with' long_incidents
 grep -q '^replay with' long
 grep -q '^replay with' longest
+
+# Nodes 0 and 1 each forget the other once, but ten years after a suspicion is too late.
+for time in 1ms 10y; do
+  "$PROGRAM" --nodes 2 --duration 10y --interval 30d --loss 100 --no-crashes --pause 0@1y+8y \
+    --forget-after "$time" > "long_$time"
+done
+grep -q '^peers forgotten  *2$' long_1ms
+grep -q '^peers forgotten  *0$' long_10y
