@@ -73,6 +73,30 @@ comes 20s after a partition has ended:
       first after                         1.989s
       patience left                      34.534s
 
+## Forgetting
+
+With `--forget-after TIME`, a node that has suspected a peer for TIME without a break forgets it.
+The link's gaps go and its warm-up begins again. The peer stays suspected until it's heard, and that
+silence isn't a gap. So the partition above no longer slows the detection of the crash:
+
+    $ out/heartbeat --nodes 4 --duration 2m --crash 3@70s --partition 0,1@30s+20s --forget-after 10s
+    ...
+    crashes noticed (once per watcher)         3
+      mean time                           2.550s
+      median time                         2.022s
+      95th percentile                     3.661s
+      longest time                        3.661s
+    ...
+    peers forgotten                           11
+    suspected in partition 0,1@30s+20s         8
+      first after                         1.989s
+      patience left                      10.600s
+
+The 11 are the partition's 8 links, and the crashed node's 3 watchers. TIME runs from the start of
+the suspicion, and leaves out the watcher's own pauses. These suspicions last about 17s, so
+`--forget-after 20s` would leave the long gaps in place. A node still knows which of a forgotten
+peer's heartbeats are stale.
+
 ## The score
 
     score = (silence - mean gap) / (standard deviation of the gaps + margin)
@@ -117,23 +141,24 @@ with the patience, and as the windows fill. With the default settings:
 | Nodes | To start | Later |
 |-|-|-|
 | 200 | about 13 MB | 150 MB by 5m |
-| 1,000 | 300 MB | 1.3 GB by 15s |
+| 1,000 | 310 MB | 1.3 GB by 15s |
 | 2,000 | 1.2 GB | |
 | 10,000, the most allowed | about 30 GB (extrapolated, not run) | |
 
 A burst on every link of 1,000 nodes adds about 70 MB, and a pause about 80 bytes for each heartbeat
-that waits.
+that waits. `--forget-after` adds about 60 bytes for each suspicion that began in the last TIME.
 
 ## What's proved
 
 **Each node**, for any settings and any history:
 
 - A heartbeat changes nothing in a node that has already heard it, a later one or a newer
-  incarnation, even if that node has restarted since. Any other heartbeat ends the silence and the
-  suspicion, even if it's a copy or its sender has died, and leaves the other peers alone.
+  incarnation, even if that node has restarted or forgotten the peer since. Any other heartbeat ends
+  the silence and the suspicion, even if it's a copy or its sender has died, and leaves the other
+  peers alone.
 - A gap is recorded exactly when a heartbeat that counts follows one of the same incarnation, with
-  no restart or pause of the watcher between them, and neither of them waited. A node that starts or
-  restarts has no gaps and no suspicions, and counts each silence from then.
+  no forgetting and no restart or pause of the watcher between them, and neither of them waited. A
+  node that starts or restarts has no gaps and no suspicions, and counts each silence from then.
 - A node wakes with each silence as long as it was when the pause began, or at 0 if it restarted
   since, and with the same incarnation, gaps and suspicions. So a pause puts each deadline off by
   exactly its length, and is in no gap.
@@ -151,6 +176,11 @@ that waits.
 - A peer's deadline is the first moment at which its score is above the threshold. A check starts a
   suspicion exactly if the deadline has come and there isn't one already, reports that score, and
   changes nothing else. Sending a heartbeat changes nothing about any peer.
+- A peer is due to be forgotten exactly TIME after its suspicion starts, and a pause puts that off
+  by exactly its length. A node that's asked forgets the peer exactly if that time has come and the
+  suspicion still stands, once at most for each suspicion, and never without `--forget-after`.
+- Forgetting drops all of that peer's gaps, neither starts nor ends a suspicion, and leaves the
+  other peers alone. The silence in which it happens never becomes a gap.
 - None of a node's calls panics, if it's made as described under "What's checked as it runs".
   Running out of memory isn't covered.
 
@@ -187,7 +217,10 @@ The program panics if the simulator breaks one of these. That it never does is o
 - That a paused node sends, hears and checks nothing, that it's woken on time and told which
   heartbeats waited, that a crash drops those, and each incident's three rows. The drawn runs have
   incidents that overlap, touch and tie with crashes, and the model covers those too.
-- That incidents leave the random crashes alone, and that a run with none prints what it used to.
+- That the simulator has a node forget on time, last in its millisecond and never while it's paused
+  or down, and the count of peers forgotten. The model covers those too.
+- That incidents leave the random crashes alone, and that a run without `--forget-after` prints what
+  it used to, with or without them.
 - Each crash's outcome and time to notice, the length of false suspicions, those that outlast a
   restart, and the healthy time. On the same kind of runs, they're worked out again from the plan of
   crashes (src/hindsight.tests).
@@ -199,5 +232,5 @@ The program panics if the simulator breaks one of these. That it never does is o
 
 In src/, the rules that a node follows are in `gaps`, `suspicion`, `peer` and `node`. The simulation
 is `network`, `outages`, `incidents` and `cluster`, and `scorecard`, `impact` and `trial` measure
-it. The rest is the command. src/proofs/ has the rules about patience and incidents, and the lemmas
-that they rest on.
+it. The rest is the command. src/proofs/ has the rules about patience, forgetting and incidents,
+and the lemmas that they rest on.
