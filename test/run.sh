@@ -29,11 +29,12 @@ grep -q '^crashes noticed (once per watcher)  *199$' large
 grep -q '^suspected in partition 0,1,.*,99@15s+10s  *19800$' troubled
 grep -q '^suspected in pause 3@12s+30s  *199$' troubled
 
-# Both sides of a long partition forget each other, and nobody forgets a node that's away briefly.
+# Both sides of a long partition forget each other, except that nobody forgets node 3. Its pause is
+# too short, and leaves a gap that earns it enough patience to ride out the partition.
 "$PROGRAM" --nodes 200 --duration 40s --no-crashes --loss 0 --forget-after 10s \
   --partition "$(seq -s , 0 99)@15s+20s" --pause 3@1s+11s > forgetful
 grep -q '^suspected in pause 3@1s+11s  *199$' forgetful
-grep -q '^peers forgotten  *20000$' forgetful
+grep -q '^peers forgotten  *19900$' forgetful
 
 # The longest times and the largest windows don't overflow.
 "$PROGRAM" --duration 10y --interval 30d --uptime 1y --downtime 1y --jitter 10y --margin 10y \
