@@ -141,12 +141,13 @@ with the patience, and as the windows fill. With the default settings:
 | Nodes | To start | Later |
 |-|-|-|
 | 200 | about 13 MB | 150 MB by 5m |
-| 1,000 | 310 MB | 1.3 GB by 15s |
-| 2,000 | 1.2 GB | |
-| 10,000, the most allowed | about 30 GB (extrapolated, not run) | |
+| 1,000 | 320 MB | 1.3 GB by 15s |
+| 2,000 | 1.3 GB | |
+| 10,000, the most allowed | about 32 GB (extrapolated, not run) | |
 
 A burst on every link of 1,000 nodes adds about 70 MB, and a pause about 80 bytes for each heartbeat
-that waits. `--forget-after` adds about 60 bytes for each suspicion that began in the last TIME.
+that waits. `--forget-after` adds about 70 bytes for each suspicion that began in the last TIME, and
+as much again each time that a watcher wakes with a peer still to forget.
 
 ## What's proved
 
