@@ -151,15 +151,19 @@ as much again each time that a watcher wakes with a peer still to forget.
 
 ## What's proved
 
+These are proved of each part on its own. That the simulator calls each part at the right time, and
+prints what it answers, is only tested.
+
 **Each node**, for any settings and any history:
 
 - A heartbeat changes nothing in a node that has already heard it, a later one or a newer
   incarnation, even if that node has restarted or forgotten the peer since. Any other heartbeat ends
   the silence and the suspicion, even if it's a copy or its sender has died, and leaves the other
   peers alone.
-- A gap is recorded exactly when a heartbeat that counts follows one of the same incarnation, with
-  no forgetting and no restart or pause of the watcher between them, and neither of them waited. A
-  node that starts or restarts has no gaps and no suspicions, and counts each silence from then.
+- The time from one heartbeat that counts to the next is recorded as a gap, and nothing else is.
+  It's left out if they're of different incarnations, if either waited out a pause, or if the
+  watcher restarted, was paused or forgot the peer between them.
+- A node that starts or restarts has no gaps and no suspicions, and counts each silence from then.
 - A node wakes with each silence as long as it was when the pause began, or at 0 if it restarted
   since, and with the same incarnation, gaps and suspicions. So a pause puts each deadline off by
   exactly its length, and is in no gap.
@@ -170,16 +174,15 @@ as much again each time that a watcher wakes with a peer still to forget.
   smaller variance, guesses included, earn at least as much. They earn more if their deviation is
   larger in whole milliseconds and the threshold is 1 or higher. That an erratic link gives such
   gaps is only tested, and with a window of one or two it may not.
-- A silence is put up with if it's no longer than the shortest recent gap, nor during the warm-up
-  than the interval. Patience is never more than `L + threshold * (L + margin)`, where L is the
-  longest recent gap or the interval, whichever is longer. With no gaps it's exactly that, rounded
-  down to a millisecond.
+- Patience is at least the shortest recent gap, or during the warm-up the interval if that's
+  shorter. It's at most `L + threshold * (L + margin)`, where L is the longest recent gap or the
+  interval, whichever is longer. With no gaps it's exactly that, rounded down to a millisecond.
 - A peer's deadline is the first moment at which its score is above the threshold. A check starts a
   suspicion exactly if the deadline has come and there isn't one already, reports that score, and
   changes nothing else. Sending a heartbeat changes nothing about any peer.
-- A peer is due to be forgotten exactly TIME after its suspicion starts, and a pause puts that off
-  by exactly its length. A node that's asked forgets the peer exactly if that time has come and the
-  suspicion still stands, once at most for each suspicion, and never without `--forget-after`.
+- With `--forget-after TIME`, and only with it, a peer is due to be forgotten TIME after its
+  suspicion starts. A pause of the watcher puts that off by exactly its length. A node that's asked
+  forgets the peer exactly if it's due and still suspected, and once at most for each suspicion.
 - Forgetting drops all of that peer's gaps, neither starts nor ends a suspicion, and leaves the
   other peers alone. The silence in which it happens never becomes a gap.
 - None of a node's calls panics, if it's made as described under "What's checked as it runs".
@@ -187,17 +190,20 @@ as much again each time that a watcher wakes with a peer still to forget.
 
 **The scorecard**, for the events that it's given, and for calls that return:
 
-- A crash of a node that was up adds one to the outcomes for each node that's still up, and nodes
-  that crash together don't count for each other. No other event adds an outcome or loses one, and
-  the end of the run settles those that are open. Which outcome each gets is only tested.
+- A crash adds one outcome for each node that's still up. No other event adds an outcome or loses
+  one, and the end of the run settles those that are open. Nodes that crash in the same millisecond
+  don't count for each other, but that's only tested, as is which outcome each crash gets.
 - A suspicion is counted as false, under its own link, exactly if its peer is up when it starts.
 
 **Incidents**, for calls that return:
 
 - A heartbeat that's sent across a partition is lost, whatever a burst says. One that no burst or
-  partition covers has the fate that it would have without them. Neither kind of incident disturbs a
-  link's later random draws. What a burst does to the heartbeats that it covers is only tested.
-- Merging a node's pauses leaves it frozen at just the moments that one of them covers.
+  partition covers has the fate that it would have without them. What a burst does to the heartbeats
+  that it covers is only tested.
+- Bursts and partitions don't disturb a link's later random draws. A pause can, since its node sends
+  fewer heartbeats.
+- The times set aside for freezing a node cover just the moments that its pauses do. That pauses
+  which overlap or touch freeze it as one, with no waking between them, is only tested.
 
 **A run** reads no clock, file or outside randomness.
 
@@ -225,8 +231,8 @@ The program panics if the simulator breaks one of these. That it never does is o
 - Each crash's outcome and time to notice, the length of false suspicions, those that outlast a
   restart, and the healthy time. On the same kind of runs, they're worked out again from the plan of
   crashes (src/hindsight.tests).
-- The network's rates, the random crashes, the report's means, percentiles and rates, the command
-  line, and that the replay line repeats its run.
+- The network's rates, the random crashes, the report's means, percentiles and rates, the traces,
+  `--show-links`, the command line, and that the replay line repeats its run.
 - That nothing outside a node's rules panics.
 
 ## The code
