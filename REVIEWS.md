@@ -65,3 +65,57 @@ These follow the rules as README.md and NOTES.md give them, but could mislead so
    the steady one in 49 of 100 seeds. It was 2 with a window of 2, and none with 100.
 8. **Comparing thresholds takes more memory than README.md's table suggests.** `--nodes 1000
    --duration 3s` takes 465 MB with one threshold, and 926 MB with four.
+
+## 2027-01-06, a second look
+
+I found no new bug. The code hasn't changed since the review above, so its bug is still open.
+
+### Tried
+- Pauses together with random loss, jitter, copies and crashes, which the review above left out.
+  5,000 drawn runs of 2 to 5 nodes, with 78,388 crashes and 85,683 forgettings, agreed with a new
+  model in the nodes' trace lines, the table and `--show-links`. The model took the crashes and each
+  link's draws from the program's runs with no incidents. Each replay line repeated its run, and a
+  second threshold left the first one's column alone.
+- The draws themselves. Loss and repeat rates from 0.01% to 99.99%, and the mean uptime and downtime,
+  match their settings. I saw no tie between the losses of different links or seeds.
+- NOTES.md's rule 10, against the builds from just before each of the last two tickets. 1,000 drawn
+  runs printed the same with each. So did the release build, in another time zone and locale. Their
+  traces kept NOTES.md's order within each millisecond.
+- About 80 odd spellings of arguments, and 20,000 times from 1 ms to ten years through the replay
+  line.
+- 1,000 nodes split in half or all paused, a six-day pause, 43,200 pauses, 40,000 scripted crashes
+  and 1,000 thresholds. None took over 20s.
+
+### For the owner to decide
+
+These follow the rules as NOTES.md gives them. `QUIET` is as above.
+
+1. **A watcher's short, frequent pauses take away an erratic link's patience.** No gap that spans a
+   pause is recorded, and a long gap is the likeliest to span one. So the watcher learns that the
+   link is steady.
+
+       tmp/main --nodes 2 --no-crashes --duration 20m --threshold 3 --loss 0 --link 1-0:loss=40 \
+         --show-links $(for s in $(seq 1 2 1199); do echo "--pause 0@$s.5s+10ms"; done)
+
+   The lossy link ends with 1.715s of patience against the steady link's 1.717s, and has 269 false
+   suspicions. With no pauses it has 5.594s and 13, and with one every 5s it has 4.175s and 43. The
+   ticket for pauses asked for those gaps to be dropped, but SPEC.md says that an erratic link earns
+   more patience, and NOTES.md's rule 4 makes no exception. Recording the gap, less the pause, would
+   also keep rule 8.
+2. **A watcher that pauses once each interval never finishes its warm-up,** for the same reason.
+   `QUIET --duration 20m --interval 10s --crash 1@505s` notices the crash in 21s. With a 10ms pause
+   of node 0 at 3s, 13s, 23s and so on, it records no gap at all, and takes 101s.
+3. **A crash at a round time is noticed a whole interval sooner than one just after it.** Every node
+   starts sending at time 0, and a crash comes before that millisecond's heartbeat, so it's the best
+   case. `QUIET --duration 2m --threshold 2 --crash 1@70s` reports 0.421s, and `1@70.001s` reports
+   1.420s. README.md's example that takes "3.7s to notice at worst" takes 4.7s with `3@70.001s`.
+4. **The time to notice a crash includes the watcher's own pause,** and the report doesn't say so.
+   `QUIET --duration 2m --crash 1@30.5s` reports 2.121s, and 61.601s with `--pause 0@29.5s+60s`.
+5. **Two runs that differ in `--interval` don't face the same losses,** since a link's draws go by
+   heartbeat and not by time. With `--nodes 2 --no-crashes --duration 20s --loss 20 --trace
+   messages`, node 0's first losses are at 2s and 6s, but at 1s and 3s with `--interval 500ms`.
+   README.md says that the detector's settings never change what the network does, and doesn't say
+   that the interval isn't one of them.
+6. **A large partition makes the table too wide to read,** since its row's label lists every node.
+   With `--nodes 200 --duration 10s --partition $(seq -s , 0 99)@1s+2s`, the rows are 327 columns
+   wide.
