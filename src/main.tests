@@ -499,3 +499,19 @@ test "a peer that's paused for long is forgotten, and its link keeps its false s
     expect_output(arguments, "--trace changes --show-links", forgotten_pause_output)
   })
 }
+
+test "a watcher's short, frequent pauses leave a lossy link its patience" with scenarios {
+  with_tool(() => {
+    arguments = "--nodes 2 --no-crashes --duration 20m --threshold 3 --loss 0 --link 1-0:loss=40"
+    pauses = List.filled_by(each(0, 600), at => " --pause 0@{1500 + 2000 * at}ms+10ms").join("")
+    expect row(output_of("{arguments} --show-links{pauses}"), "1   0")[3] == "5.594s"
+  })
+}
+
+test "a watcher that pauses once each interval still finishes its warm-up" with scenarios {
+  with_tool(() => {
+    pauses = List.filled_by(20, at => "--pause 0@{at}.3s+10ms").join(" ")
+    output = output_of("{perfect} --nodes 2 --duration 20s --no-crashes --show-links {pauses}")
+    expect row(output, "1   0") == ["19", "1.000s", "0.000s", "2.600s", "0"]
+  })
+}
