@@ -178,6 +178,38 @@ test "however a node is paused, it never suspects a punctual peer or records an 
   expect nodes[0].peers[1].window.gaps.all(gap => gap == 1000)
 }
 
+// Each heartbeat that a watcher counted, with the patience just after it, and its gaps at the end.
+data Learned { counted: List<(Heartbeat, Int)>, gaps: List<List<Millis>> }
+
+fn learned_by(watcher: NodeId, setup: Setup, pauses: [Pause]) -> Learned {
+  var scenario = setup.scenario(), counted = List<(Heartbeat, Int)>()
+  scenario.incidents.pauses = pauses
+  nodes = run(scenario, Tuning { ..setup.tuning(), forget_after: none }, (_, event) => {
+    if event is :counted(heartbeat, receiver, patience) and receiver == watcher {
+      counted.push((heartbeat, patience))
+    }
+  })
+
+  Learned { counted, gaps: nodes[watcher].peers.map(each => each.window.gaps.map(gap => gap)) }
+}
+
+// Whether its node gets to hear what waited, which it doesn't if it crashes or the run ends first.
+fn is_heard_out(given: Pause, scenario: Scenario) -> Bool {
+  crashes = scenario.plan.outages(scenario.seed, scenario.size, scenario.duration)
+  given.period.end() < scenario.duration and not crashes.any(crash => {
+    crash.node == given.node and given.period.start < crash.start <= given.period.end()
+  })
+}
+
+test "a watcher learns exactly the gaps that it would without its pauses" (setup: Setup) {
+  scenario = setup.scenario()
+  pauses = scenario.incidents.pauses.filter(each => is_heard_out(each, scenario))
+  for watcher in 0..scenario.size {
+    expect learned_by(watcher, setup, pauses)
+      == learned_by(watcher, setup, pauses.filter(each => each.node != watcher))
+  }
+}
+
 const forgetful = Tuning { ..tuning, forget_after: 3000 }
 
 fn forgetting_times(scenario: Scenario) -> List<Int> {
