@@ -1,9 +1,9 @@
 # Notes
 
 ## Open questions about the spec
-- Does a watcher's own pause count toward `--forget-after`? The ticket says "suspected a peer for
-  TIME without a break", and doesn't mention pauses. Counting one would hold it against the peer,
-  which rule 8 forbids. So it doesn't count, and a pause puts a forgetting off by its length.
+- Should a node that crashes while it's paused keep the stamps of what was waiting? It doesn't,
+  since it never heard them. So a late copy of one can count after its restart, and start a gap,
+  where without the pause it would have been ignored. Rule 13 is read as leaving that case out.
 
 ## Rules that must always hold
 1. A repeated or outdated heartbeat never lowers a score or changes the gap estimates.
@@ -18,14 +18,16 @@
    it, a suspicion is called false only if the peer was up, and all the time in which a live node
    was suspected is shown.
 7. The same settings and seed give the same run.
-8. A node never holds its own pause against a peer: that time is in none of its silences or gaps,
-   and brings no forgetting nearer.
+8. A node never holds its own pause against a peer: that time is in none of its silences, and
+   brings no forgetting nearer.
 9. Incidents leave the random crashes alone. Bursts and partitions change what the network does only
    to the heartbeats that they cover: every other is lost, delayed or copied just as without them.
 10. A run with no incidents prints exactly what it did before there were any, unless it has
     `--forget-after`. A run without that option prints exactly what it did before there was one.
 11. A silence in which a peer was forgotten never becomes a gap.
 12. Forgetting neither starts nor ends a suspicion.
+13. A watcher's own pause never hides, stretches or shortens a gap. Without `--forget-after`, once
+    it has heard what waited, it has exactly the gaps that it would have without its pauses.
 
 ## Other rules
 - Every node starts at time 0 as incarnation 1. It sends a heartbeat when it starts or restarts, and
@@ -40,6 +42,8 @@
   peer, and forgets its gaps and its suspicions.
 - Rules 1 and 2 go by what the receiver has heard. A heartbeat that's newer than all of that counts,
   even if its sender has died since, or it's a copy of one that the receiver missed.
+- A gap runs from one counted heartbeat's arrival to the next's. Arrival is when the network
+  delivered it, even to a paused node. There's no gap across either end's restart, or a forgetting.
 - Lost heartbeats make one long gap, which is how a lossy link earns patience, unless the peer was
   forgotten meanwhile.
 - A window may be as small as 1, though that's too little history for rule 4.
@@ -73,7 +77,7 @@
   suspicion, and its silences stand still. Pauses that overlap or touch freeze it as one.
 - A heartbeat that falls due in a pause is sent on waking, and the next an interval later.
 - Arrivals wait out a pause, and are then heard and traced in order. Nodes that wake together take
-  turns, by their numbers. No gap spans a pause, or starts or ends with a heartbeat that waited.
+  turns, by their numbers. The silence that follows a heartbeat that waited starts on waking.
 - A crash drops what was waiting, and a node that restarts during its pause is paused at once. An
   arrival that's dropped, or still waiting when the run ends, isn't traced or counted as lost.
 - An incident's links are those that the burst covers, that the partition cuts, or that lead from
@@ -96,6 +100,7 @@
   sooner, or its watcher crashes, it leads to none, and the next is timed from its own start.
 - A paused node forgets nobody. Its pause is no break in a suspicion, and adds no time to it. A
   forgetting that falls due just as a pause starts comes on waking, after what has waited is heard.
+  A silence that escapes forgetting because of a pause makes a gap like any other.
 - Both traces show a forgetting. With the option, the row `peers forgotten` counts them all, just
   ahead of any incident's rows, and the replay line has the option just after `--warm-up`.
 - `--show-links` shows a forgotten peer with no gaps and the warm-up's guess. The link keeps its

@@ -47,7 +47,8 @@ be repeated, and NOTES.md has their exact rules.
 - `--burst 2-all:loss=40,jitter=2s@5m+1m` changes some links for a while, as `--link` does.
 - `--partition 0,1@10m+30s` loses every heartbeat that's sent between those nodes and the rest.
 - `--pause 2@90s+4s` freezes a node, as garbage collection does. It counts as up, and doesn't hold
-  that time against its peers, though they hold it against the node.
+  that time against its peers, though they hold it against the node. It times gaps by when the
+  network delivered each heartbeat, so the pause doesn't change what it learns of a link.
 
 A partition leaves one long gap on each link that it cut, so those links are slow to give up on a
 peer until that gap leaves the window. Here a crash takes 3.7s to notice at worst, but 26.6s if it
@@ -160,13 +161,13 @@ prints what it answers, is only tested.
   incarnation, even if that node has restarted or forgotten the peer since. Any other heartbeat ends
   the silence and the suspicion, even if it's a copy or its sender has died, and leaves the other
   peers alone.
-- The time from one heartbeat that counts to the next is recorded as a gap, and nothing else is.
-  It's left out if they're of different incarnations, if either waited out a pause, or if the
-  watcher restarted, was paused or forgot the peer between them.
+- The time from the arrival of one heartbeat that counts to that of the next is recorded as a gap,
+  and nothing else is. It's left out only if they're of different incarnations, or if the watcher
+  restarted or forgot the peer between them.
 - A node that starts or restarts has no gaps and no suspicions, and counts each silence from then.
 - A node wakes with each silence as long as it was when the pause began, or at 0 if it restarted
   since, and with the same incarnation, gaps and suspicions. So a pause puts each deadline off by
-  exactly its length, and is in no gap.
+  exactly its length.
 - A peer's estimate is the mean and standard deviation of its most recent gaps, along with the
   guesses during the warm-up. Its score is the formula, on that estimate and that peer's silence,
   and never falls as the silence grows.
@@ -213,6 +214,7 @@ The program panics if the simulator breaks one of these. That it never does is o
 
 - A node is only asked about another node of its cluster, at a time no earlier than the start of
   that peer's silence, and its incarnation and sequence number stay within 64 bits.
+- A node is never given a heartbeat that arrived before the run, or the gap that it's timing, began.
 - Only a node that's up crashes.
 - A node wakes only after it was paused, and no earlier than the start of any of its silences.
 
@@ -221,9 +223,11 @@ The program panics if the simulator breaks one of these. That it never does is o
 - That the simulator delivers each message and makes each check on time, and the counts of
   heartbeats. Small drawn runs, some with crashes and restarts in the same millisecond, are compared
   with a separate model that steps through every millisecond (src/model.tests).
-- That a paused node sends, hears and checks nothing, that it's woken on time and told which
-  heartbeats waited, that a crash drops those, and each incident's three rows. The drawn runs have
-  incidents that overlap, touch and tie with crashes, and the model covers those too.
+- That a paused node sends, hears and checks nothing, that it's woken on time and told when each
+  waiting heartbeat arrived, that a crash drops those, and each incident's three rows. The drawn
+  runs have incidents that overlap, touch and tie with crashes, and the model covers those too.
+- That over a whole run without `--forget-after`, a watcher that hears all that waited learns the
+  gaps that it would without its pauses. Drawn runs are made both ways.
 - That the simulator has a node forget on time, last in its millisecond and never while it's paused
   or down, and the count of peers forgotten. The model covers those too.
 - That incidents leave the random crashes alone, and that a run without `--forget-after` prints what

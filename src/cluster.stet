@@ -80,8 +80,8 @@ type Host {
   node: Node,
   links: List<Link>,  // by receiver
   is_up: Bool = true,
-  freeze: Freeze? = none,         // It lasts through crashes and restarts.
-  waiting: List<Heartbeat> = [],  // what has arrived during it
+  freeze: Freeze? = none,                   // It lasts through crashes and restarts.
+  waiting: List<(Heartbeat, Millis)> = [],  // what has arrived during it, and when
 }
 
 type Cluster { hosts: List<Host>, incidents: Incidents, agenda: Agenda, now: Millis = 0 }
@@ -235,15 +235,15 @@ fn Cluster.deliver<E>(edit self, heartbeat: Heartbeat, receiver: NodeId, emit: f
   if not host.is_up {
     emit(:arrived(heartbeat, receiver, none))
   } else if host.freeze is not none {
-    host.waiting.push(heartbeat)
+    host.waiting.push((heartbeat, @now))
   } else {
-    @hear(heartbeat, receiver, has_waited: false, emit)
+    @hear(heartbeat, receiver, waited: 0, emit)
   }
 }
 
 fn Cluster.catch_up<E>(edit self, id: NodeId, emit: fn(Event) fails E) {
-  for heartbeat in replace(edit @hosts[id].waiting, []) {
-    @hear(heartbeat, id, has_waited: true, emit)
+  for (heartbeat, arrived_at) in replace(edit @hosts[id].waiting, []) {
+    @hear(heartbeat, id, waited: @now - arrived_at, emit)
   }
 }
 
@@ -251,12 +251,12 @@ inline fn Cluster.hear<E>(
   edit self,
   heartbeat: Heartbeat,
   receiver: NodeId,
-  has_waited: Bool,
+  waited: Millis,
   emit: fn(Event) fails E,
 ) {
   edit host = @hosts[receiver]
   was_suspected = host.node.peers[heartbeat.sender].is_suspected()
-  verdict = host.node.receive(heartbeat, @now, has_waited)
+  verdict = host.node.receive(heartbeat, @now, waited)
   emit(:arrived(heartbeat, receiver, verdict))
   if not verdict.counts { return }
   deadline = @set_timer(receiver, heartbeat.sender)

@@ -64,14 +64,12 @@ fn count_ignored(edit traffic: Traffic, message: Message, log: [Message]) {
   }
 }
 
-// `started` is when the watcher started, or started over with this peer. `paused` says whether the
-// watcher is paused in each millisecond.
-fn mean_and_deviation(log: [Message], started: Int, paused: [Bool], tuning: Tuning) -> (Int, Int) {
+// `started` is when the watcher started, or started over with this peer.
+fn mean_and_deviation(log: [Message], started: Int, tuning: Tuning) -> (Int, Int) {
   heard = log.filter(message => message.due >= started)
   var gaps = List<Int>()
   for at in 1..heard.size {
     (first, second) = (heard[at - 1], heard[at])
-    if paused[first.due..second.due + 1].has(true) { continue }
     if second.incarnation == first.incarnation { gaps.push(second.due - first.due) }
   }
 
@@ -95,14 +93,15 @@ fn is_too_long(silence: Int, usual: (Int, Int), tuning: Tuning) -> Bool {
   100 * (silence - mean) > tuning.threshold.units * (deviation + tuning.margin)
 }
 
+// `paused` says whether the watcher is paused in each millisecond.
 fn is_suspicious(log: [Message], started: Int, paused: [Bool], now: Int, tuning: Tuning) -> Bool {
   since = max(log.last()?.heard else 0, started)
   silence = paused[since..now].count(is_paused => not is_paused)
-  is_too_long(silence, mean_and_deviation(log, started, paused, tuning), tuning)
+  is_too_long(silence, mean_and_deviation(log, started, tuning), tuning)
 }
 
-fn patience_of(log: [Message], started: Int, paused: [Bool], tuning: Tuning) -> Int {
-  usual = mean_and_deviation(log, started, paused, tuning)
+fn patience_of(log: [Message], started: Int, tuning: Tuning) -> Int {
+  usual = mean_and_deviation(log, started, tuning)
   var silence = 0
   while not is_too_long(silence + 1, usual, tuning) { silence += 1 }
   silence
@@ -242,7 +241,7 @@ fn modeled_run(scenario: Scenario, tuning: Tuning) -> Modeled {
         if (message.receiver, message.sender) != (watcher, about) { continue }
         if is_news(message, log) {
           log.push(message)
-          record.counted.push((message, patience_of(log, started, paused[watcher], tuning)))
+          record.counted.push((message, patience_of(log, started, tuning)))
         } else {
           count_ignored(edit traffic, message, log)
         }

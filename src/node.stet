@@ -3,7 +3,8 @@
 // - passes it each heartbeat that arrives
 // - has it `check` a peer when that peer's `deadline` comes
 // - has it `forget_if_due` a suspected peer when that peer's `forget_at` comes
-// - does none of those while it's paused, and then has it `wake`, and passes it what has waited
+// - does none of those while it's paused, and then has it `wake`, and passes it what has waited,
+//   in order, with how long each did
 part proofs/node
 
 import ./gaps
@@ -44,7 +45,7 @@ pub type Node {
 pub spec fn is_unheard_since(watched: Peer, start: Int) -> Bool {
   watched.silent_since == start
     and watched.window.gaps.size == 0
-    and not watched.is_timing_gap
+    and watched.gap_start is none
     and not watched.is_suspected()
 }
 
@@ -78,14 +79,9 @@ pub fn Node.next_heartbeat(edit self) -> Heartbeat {
   Heartbeat { sender: @id, stamp: @last_sent }
 }
 
-// A heartbeat `has_waited` if it arrived while the node was paused.
-pub fn Node.receive(
-  edit self,
-  heartbeat: Heartbeat,
-  now: Millis,
-  has_waited: Bool = false,
-) -> Verdict {
-  require @can_watch(heartbeat.sender, now)
+// `waited` is how long ago the heartbeat arrived, if the node was paused then.
+pub fn Node.receive(edit self, heartbeat: Heartbeat, now: Millis, waited: Millis = 0) -> Verdict {
+  require @can_watch(heartbeat.sender, now), @peers[heartbeat.sender].is_in_turn(now - waited)
 
   claim never panics
 
@@ -98,20 +94,20 @@ pub fn Node.receive(
   claim if result.counts {
     @peers[sender].newest == heartbeat.stamp
       and @peers[sender].silent_since == now
-      and @peers[sender].is_timing_gap != has_waited
+      and @peers[sender].gap_start == now - waited
       and not @peers[sender].is_suspected()
   } else {
     identical(self, old self)
   }
 
-  // The time across a restart, at either end, is never a gap. Nor is one that spans this node's
-  // pause, or starts or ends with a heartbeat that waited. Any other silence that ends is.
-  claim if has_waited
-      or not before.is_timing_gap
-      or before.newest?.incarnation != heartbeat.stamp.incarnation {
+  // The time across a restart, at either end, or a forgetting is never a gap. Any other time from
+  // one counted arrival to the next is.
+  claim if result.counts
+      and before.gap_start is some(start)
+      and before.newest?.incarnation == heartbeat.stamp.incarnation {
+    gaps.is_with_gap(@peers[sender].window, before.window, now - waited - start)
+  } else {
     identical(@peers[sender].window, before.window)
-  } else if result.counts {
-    gaps.is_with_gap(@peers[sender].window, before.window, now - before.silent_since)
   }
 
   // One peer's heartbeats say nothing about another.
@@ -120,7 +116,7 @@ pub fn Node.receive(
     if other != sender { identical(@peers[other], (old @peers)[other]) }
   }
 
-  @peers[heartbeat.sender].hear(heartbeat.stamp, now, has_waited)
+  @peers[heartbeat.sender].hear(heartbeat.stamp, now, waited)
 }
 
 pub fn Node.deadline(self, about: NodeId) -> Int {

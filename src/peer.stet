@@ -45,15 +45,15 @@ pub type Peer {
   // pauses move it later.
   pub readonly silent_since: Millis,
 
-  // Whether this silence began with a heartbeat that was heard as it arrived, and spans no pause
-  // or forgetting.
-  pub readonly is_timing_gap: Bool = false,
+  // When the network delivered that heartbeat, which no pause moves. It's none if the watcher has
+  // restarted or forgotten the peer since.
+  pub readonly gap_start: Millis? = none,
   pub readonly standing: Standing = :trusted,
 }
-  claim if @is_timing_gap { @newest is not none }
+  claim if @gap_start is not none { @newest is not none }
 
   // Whatever happens to a forgotten peer, the silence that it's in can't become a gap.
-  claim if @standing is :forgotten { @window.gaps.size == 0 and not @is_timing_gap }
+  claim if @standing is :forgotten { @window.gaps.size == 0 and @gap_start is none }
 
   // A heartbeat that's stale stays stale, whatever happens next.
   claim every method {
@@ -101,16 +101,18 @@ pub fn Peer.deadline(self, tuning: Tuning) -> Int {
   @silent_since + suspicion.patience(@estimate(tuning), tuning) + 1
 }
 
-pub fn Peer.hear(edit self, stamp: Stamp, now: Millis, has_waited: Bool = false) -> Verdict {
-  require now >= @silent_since
+// Heartbeats are heard in the order in which they arrived.
+pub fn Peer.is_in_turn(self, arrived_at: Int) -> Bool { arrived_at >= (@gap_start else 0) }
+
+// A silence goes by when a heartbeat is heard, which is now. A gap goes by when it arrived, which
+// is earlier if it `waited` out a pause.
+pub fn Peer.hear(edit self, stamp: Stamp, now: Millis, waited: Millis = 0) -> Verdict {
+  require now >= @silent_since, @is_in_turn(now - waited)
 
   // A stale heartbeat changes nothing at all, and any other ends the silence.
   claim result.counts == not is_stale(stamp, old @newest)
   claim if result.counts {
-    @newest == stamp
-      and @silent_since == now
-      and @is_timing_gap != has_waited
-      and not @is_suspected()
+    @newest == stamp and @silent_since == now and @gap_start == now - waited and not @is_suspected()
   } else {
     identical(self, old self)
   }
@@ -120,23 +122,23 @@ pub fn Peer.hear(edit self, stamp: Stamp, now: Millis, has_waited: Bool = false)
     identical(self, old self)
   }
 
-  // A gap lies between two heartbeats of one incarnation, of which neither waited, with no restart
-  // or pause of the watcher between.
+  // A gap lies between the arrivals of two heartbeats of one incarnation, unless the watcher
+  // restarted or forgot the peer between them.
   claim if result.counts
-      and old @is_timing_gap
-      and not has_waited
+      and old @gap_start is some(start)
       and (old @newest)?.incarnation == stamp.incarnation {
-    gaps.is_with_gap(@window, old @window, now - old @silent_since)
+    gaps.is_with_gap(@window, old @window, now - waited - start)
   } else {
     identical(@window, old @window)
   }
 
   verdict = judge(stamp, @newest)
   if not verdict.counts { return verdict }
-  if verdict is :fresh and @is_timing_gap and not has_waited { @window.add(now - @silent_since) }
+  arrived_at = now - waited
+  if verdict is :fresh and @gap_start is some(start) { @window.add(arrived_at - start) }
   @newest = stamp
   @silent_since = now
-  @is_timing_gap = not has_waited
+  @gap_start = arrived_at
   @standing = :trusted
   verdict
 }
@@ -170,7 +172,7 @@ pub fn Peer.forget_if_due(edit self, tuning: Tuning, now: Millis) -> Bool {
   due = @forget_at(tuning) else return false
   if now < due { return false }
   @window = Window(@window.capacity)
-  @is_timing_gap = false
+  @gap_start = none
   @standing = :forgotten
   true
 }
@@ -192,14 +194,12 @@ pub fn Peer.wake(edit self, paused_at: Millis, now: Millis) {
   claim is_woken_from(self, old self, paused_at, now)
 
   @silent_since += now - max(paused_at, @silent_since)
-  @is_timing_gap = false
 }
 
-// Whether the silence is just as long now as when the pause began, and is no longer a gap, and
-// nothing else has changed.
+// Whether the silence is just as long now as when the pause began, and nothing else has changed.
 pub spec fn is_woken_from(after: Peer, before: Peer, paused_at: Int, now: Int) -> Bool {
   now - after.silent_since == max(paused_at - before.silent_since, 0)
-    and identical(after, Peer { ..before, silent_since: after.silent_since, is_timing_gap: false })
+    and identical(after, Peer { ..before, silent_since: after.silent_since })
 }
 
 // The watcher has restarted, and remembers only the newest stamp.
@@ -207,7 +207,7 @@ pub fn Peer.start_over(edit self, now: Millis) {
   claim @newest == old @newest
   claim @window.gaps.size == 0
     and @silent_since == now
-    and not @is_timing_gap
+    and @gap_start is none
     and not @is_suspected()
 
   self = Peer { newest: @newest, window: Window(@window.capacity), silent_since: now }

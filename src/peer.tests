@@ -54,22 +54,22 @@ test "a peer that was never heard is suspected too" {
   expect not peer.check(tuning, 11_100) and peer.check(tuning, 11_101)
 }
 
-test "a silence stands still during the watcher's pause, and isn't a gap" {
+test "a silence stands still during the watcher's pause, but a gap runs on" {
   var peer = steady_peer()
   peer.wake(3500, 60_000)
   expect peer.deadline(tuning) == 5601 + 56_500
-  expect peer.hear(stamp(2, 60), 60_000) == :fresh and peer.recent_gaps() == [1000, 1000]
-  expect peer.hear(stamp(2, 61), 60_900) == :fresh and peer.recent_gaps() == [1000, 1000, 900]
+  expect peer.hear(stamp(2, 60), 60_000) == :fresh and peer.recent_gaps() == [1000, 1000, 57_000]
+  expect peer.hear(stamp(2, 61), 60_900) == :fresh and peer.recent_gaps() == [1000, 57_000, 900]
 }
 
-test "a heartbeat that waited ends a suspicion, but neither ends a gap nor starts one" {
+test "a heartbeat that waited has its gaps timed by its arrival, and its silence from waking" {
   var peer = steady_peer()
   expect peer.check(tuning, 6000)
   peer.wake(6500, 9000)
-  expect peer.hear(stamp(2, 3), 9000, has_waited: true) == :repeated and peer.is_suspected()
-  expect peer.hear(stamp(2, 7), 9000, has_waited: true) == :fresh and not peer.is_suspected()
-  expect peer.hear(stamp(2, 8), 9000, has_waited: true) == :fresh
-  expect peer.hear(stamp(2, 9), 9100) == :fresh and peer.recent_gaps() == [1000, 1000]
+  expect peer.hear(stamp(2, 3), 9000, waited: 2400) == :repeated and peer.is_suspected()
+  expect peer.hear(stamp(2, 7), 9000, waited: 2000) == :fresh and not peer.is_suspected()
+  expect peer.hear(stamp(2, 8), 9000, waited: 800) == :fresh and peer.silent_since == 9000
+  expect peer.hear(stamp(2, 9), 9100) == :fresh and peer.recent_gaps() == [4000, 1200, 900]
 }
 
 test "a watcher that restarts during its pause counts each silence from waking" {

@@ -39,7 +39,7 @@ suspected in pause 1@30s+40s               1
 
 links at threshold 8.00
 from  to  gaps    mean  deviation  patience  false suspicions
-   0   1    41  1.000s     0.000s    2.600s                 0
+   0   1    89  1.000s     0.000s    2.600s                 0
    1   0    19  1.000s     0.000s    2.600s                 2
 
 replay with: --nodes 2 --duration 1m30s --seed 1 --interval 1s --margin 200ms --window 100 --warm-up 10 --forget-after 20s --threshold 8.00 --loss 0.00 --repeat 0.00 --delay 20ms --jitter 0s --repeat-delay 0s --no-crashes --pause 1@20.5s+6s --pause 1@30s+40s

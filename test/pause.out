@@ -34,12 +34,12 @@ suspected in pause 1@20.5s+4s             1        0
 
 links at threshold 8.00
 from  to  gaps    mean  deviation  patience  false suspicions
-   0   1    34  1.000s     0.000s    2.600s                 0
+   0   1    39  1.000s     0.000s    2.600s                 0
    1   0    36  1.097s     0.575s    7.297s                 1
 
 links at threshold 20.00
 from  to  gaps    mean  deviation  patience  false suspicions
-   0   1    34  1.000s     0.000s    5.000s                 0
+   0   1    39  1.000s     0.000s    5.000s                 0
    1   0    36  1.097s     0.575s   16.597s                 0
 
 replay with: --nodes 2 --duration 40s --seed 1 --interval 1s --margin 200ms --window 100 --warm-up 10 --threshold 8.00 --threshold 20.00 --loss 0.00 --repeat 0.00 --delay 20ms --jitter 0s --repeat-delay 0s --no-crashes --pause 1@20.5s+4s

@@ -32,7 +32,7 @@ suspected in pause 1@15.5s+10s            1
 
 links at threshold 8.00
 from  to  gaps    mean  deviation  patience  false suspicions
-   0   1    13  1.000s     0.000s    2.600s                 0
+   0   1    17  1.000s     0.000s    2.600s                 0
    1   0    29  1.000s     0.000s    2.600s                 1
 
 replay with: --nodes 2 --duration 40s --seed 1 --interval 1s --margin 200ms --window 100 --warm-up 10 --threshold 8.00 --loss 0.00 --repeat 0.00 --delay 20ms --jitter 0s --repeat-delay 0s --crash 1@20s+2s --pause 1@15.5s+10s

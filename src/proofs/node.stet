@@ -91,29 +91,21 @@ pub proof fn a_peer_with_no_gaps_gets_the_guess(node: Node, about: NodeId) {
   prove usual.deviation == tuning.interval
 }
 
-// A pause puts a peer's deadline off by exactly its length, and isn't in the next gap either.
+// A pause puts a peer's deadline off by exactly its length.
 pub fn a_pause_is_not_held_against_a_peer(
   node: Node,
+  about: NodeId,
   paused_at: Millis,
   woken_at: Millis,
-  next: Heartbeat,
-  heard_at: Millis,
-  has_waited: Bool,
 ) -> ProofOnly<Bool> {
-  require paused_at <= woken_at <= heard_at
+  require paused_at <= woken_at, about < node.peers.size
   require node.peers.all(watched => watched.silent_since <= paused_at)
-  require next.sender != node.id, next.sender < node.peers.size
 
   claim result
 
   var later = copy node
   later.wake(paused_at, woken_at)
-  delay = later.deadline(next.sender) - node.deadline(next.sender)
-  _ = later.receive(next, heard_at, has_waited)
-  proof_only(
-    delay == woken_at - paused_at
-      and identical(later.peers[next.sender].window, node.peers[next.sender].window)
-  )
+  proof_only(later.deadline(about) - node.deadline(about) == woken_at - paused_at)
 }
 
 // A pause puts a forgetting off by exactly its length.
@@ -146,16 +138,17 @@ pub fn a_forgotten_peer_returns_as_a_newcomer(
   forgotten_at: Millis,
   next: Heartbeat,
   heard_at: Millis,
-  has_waited: Bool,
+  waited: Millis,
 ) -> ProofOnly<Bool> {
   require next.sender != node.id, next.sender < node.peers.size
   require node.peers[next.sender].silent_since <= forgotten_at <= heard_at
+  require node.peers[next.sender].is_in_turn(heard_at - waited)
 
   claim result
 
   var later = copy node
   is_forgotten = later.forget_if_due(next.sender, forgotten_at)
-  _ = later.receive(next, heard_at, has_waited)
+  _ = later.receive(next, heard_at, waited)
   returned = later.peers[next.sender]
   proof_only(
     not is_forgotten
