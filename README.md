@@ -168,6 +168,8 @@ prints what it answers, is only tested.
 - A node wakes with each silence as long as it was when the pause began, or at 0 if it restarted
   since, and with the same incarnation, gaps and suspicions. So a pause puts each deadline off by
   exactly its length.
+- A node that hears a heartbeat late, on waking, is left with the same gaps as one that had the same
+  history and heard it as it arrived.
 - A peer's estimate is the mean and standard deviation of its most recent gaps, along with the
   guesses during the warm-up. Its score is the formula, on that estimate and that peer's silence,
   and never falls as the silence grows.

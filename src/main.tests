@@ -346,11 +346,12 @@ test "each incident has three rows at the end of the table" with scenarios {
   })
 }
 
+const quiet = "--loss 0 --repeat 0 --jitter 0s"
 const exact = "--loss 0 --repeat 0 --jitter 0s --repeat-delay 0s"
 
 // Runs the arguments, and then the replay line, which leaves out what's only shown.
-fn expect_output(arguments: Str, shown: Str, expected: [u8]) {
-  output = output_of("{exact} {arguments} {shown}".trim())
+fn expect_output(arguments: Str, shown: Str, expected: [u8], network: Str = exact) {
+  output = output_of("{network} {arguments} {shown}".trim())
   expect output.bytes == expected
   expect output_of("{row(output, "replay with:").join(" ")} {shown}".trim()) == output
 }
@@ -513,5 +514,46 @@ test "a watcher that pauses once each interval still finishes its warm-up" with 
     pauses = List.filled_by(20, at => "--pause 0@{at}.3s+10ms").join(" ")
     output = output_of("{perfect} --nodes 2 --duration 20s --no-crashes --show-links {pauses}")
     expect row(output, "1   0") == ["19", "1.000s", "0.000s", "2.600s", "0"]
+  })
+}
+
+const gap_across_pause_output: [u8] = embed "../test/gap_across_pause.out"
+
+test "a long gap is recorded whole, though the watcher paused in it" with scenarios {
+  with_tool(() => {
+    arguments = "--nodes 2 --duration 30s --threshold 3 --burst 1-0:loss=100@12s+3s "
+      + "--pause 0@13.5s+10ms --crash 1@20.5s"
+    expect_output(arguments, "--trace changes --show-links", gap_across_pause_output, quiet)
+  })
+}
+
+const gaps_that_waited_output: [u8] = embed "../test/gaps_that_waited.out"
+
+test "heartbeats that wait out a pause don't make a steady link look erratic" with scenarios {
+  with_tool(() => {
+    pauses = List.filled_by(7, at => "--pause 0@{2 * at}s+50ms").join(" ")
+    arguments = "--nodes 2 --duration 30s --crash 1@12.5s {pauses}"
+    expect_output(arguments, "--show-links", gaps_that_waited_output, quiet)
+  })
+}
+
+const restart_that_waited_output: [u8] = embed "../test/restart_that_waited.out"
+
+test "neither a copy nor a peer's restart makes a gap while the watcher is paused" with scenarios {
+  with_tool(() => {
+    echoing = "--loss 0 --repeat 100 --repeat-delay 0s --jitter 0s"
+    arguments = "--nodes 2 --duration 40s --pause 0@12.5s+20s --crash 1@15.5s+10.2s"
+    expect_output(arguments, "--trace changes --show-links", restart_that_waited_output, echoing)
+  })
+}
+
+const escaped_forgetting_output: [u8] = embed "../test/escaped_forgetting.out"
+
+test "a silence makes a gap if a pause put off its forgetting, and none if it came first"
+    with scenarios {
+  with_tool(() => {
+    arguments = "--nodes 3 --duration 40s --no-crashes --forget-after 5s "
+      + "--burst 1-0:loss=100@12s+18s --burst 2-0:loss=100@21s+9s --pause 0@25.5s+6s"
+    expect_output(arguments, "--show-links", escaped_forgetting_output, quiet)
   })
 }

@@ -108,6 +108,39 @@ pub fn a_pause_is_not_held_against_a_peer(
   proof_only(later.deadline(about) - node.deadline(about) == woken_at - paused_at)
 }
 
+// Whether they differ in nothing, except perhaps in their silences and suspicions.
+spec fn has_same_gaps(a: Peer, b: Peer) -> Bool {
+  a.window.gaps.items() == b.window.gaps.items()
+    and a.newest == b.newest
+    and a.gap_start == b.gap_start
+}
+
+// One node hears a heartbeat as it arrives, and another hears it later, perhaps waking first. If
+// they had the same gaps, they still do, so the same holds of the next heartbeat.
+pub fn a_pause_changes_no_gap(
+  running: Node,
+  pausing: Node,
+  paused_at: Millis?,
+  next: Heartbeat,
+  arrived_at: Millis,
+  heard_at: Millis,
+) -> ProofOnly<Bool> {
+  require running.tuning == pausing.tuning, arrived_at <= heard_at
+  require running.can_watch(next.sender, arrived_at), pausing.can_watch(next.sender, heard_at)
+  require running.peers[next.sender].is_in_turn(arrived_at)
+  require pausing.peers.all(watched => watched.silent_since <= heard_at)
+  require if paused_at is some(start) { start <= heard_at }
+  proved require has_same_gaps(running.peers[next.sender], pausing.peers[next.sender])
+
+  claim result
+
+  var prompt = copy running, late = copy pausing
+  _ = prompt.receive(next, arrived_at)
+  if paused_at is some(start) { late.wake(start, heard_at) }
+  _ = late.receive(next, heard_at, waited: heard_at - arrived_at)
+  proof_only(has_same_gaps(prompt.peers[next.sender], late.peers[next.sender]))
+}
+
 // A pause puts a forgetting off by exactly its length.
 pub fn a_pause_brings_no_forgetting_nearer(
   node: Node,
