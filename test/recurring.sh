@@ -28,4 +28,15 @@ timed --duration 7d $(seq -f '--partition 2@%gm+5s' 0 10079)
 expect_near_calm 'a week of partitions'
 [ "$(cksum < report)" = '402083236 1686195' ]
 
+# Every kind of incident, given latest first. Thousands of them trouble a link at once if its
+# watcher is paused for long, or its heartbeats are slow.
+for setting in '' '--pause 0@0s+11h --pause 1@0s+11h' '--link 2-all:delay=6h'; do
+  timed --duration 12h --no-crashes $setting
+  calm=$took
+  for kind in '--burst 2-all:loss=40' '--partition 2' '--pause 2'; do
+    timed --duration 12h --no-crashes $setting $(seq -f "$kind@%gs+1s" 43195 -5 0)
+    expect_near_calm "$kind every 5s${setting:+ with $setting}"
+  done
+done
+
 exit "$failed"
