@@ -1,5 +1,5 @@
 // Runs the nodes on the simulated network, jumping from one scheduled task to the next.
-import ./incidents { Freeze, IncidentId, Incidents }
+import ./incidents { Freeze, IncidentId, Incidents, Schedule }
 import ./network { Fate, Link, Network }
 import ./node { Heartbeat, Node, NodeId }
 import ./outages { Plan }
@@ -84,7 +84,7 @@ type Host {
   waiting: List<(Heartbeat, Millis)> = [],  // what has arrived during it, and when
 }
 
-type Cluster { hosts: List<Host>, incidents: Incidents, agenda: Agenda, now: Millis = 0 }
+type Cluster { hosts: List<Host>, schedule: Schedule, agenda: Agenda, now: Millis = 0 }
 
 // Passes each event to `observe` in order, with its time, and returns the nodes as they ended.
 pub fn run<E>(scenario: Scenario, tuning: Tuning, observe: fn(Millis, Event) fails E) -> List<Node>
@@ -109,7 +109,7 @@ fn Cluster.new(scenario: Scenario, tuning: Tuning) -> Cluster {
 
   var cluster = Cluster {
     hosts,
-    incidents: scenario.incidents,
+    schedule: Schedule(scenario.incidents),
     agenda: Agenda { end: scenario.duration },
   }
 
@@ -212,10 +212,11 @@ fn Cluster.send<E>(edit self, id: NodeId, incarnation: Int, emit: fn(Event) fail
 
   @agenda.add(@now + host.node.tuning.interval, :send(id, incarnation))
 
+  @schedule.advance(@now)
   heartbeat = host.node.next_heartbeat()
   for receiver in 0..host.links.size {
     if receiver == id { continue }
-    fate = @incidents.transmit(edit host.links[receiver], id, receiver, @now)
+    fate = @schedule.transmit(edit host.links[receiver], id, receiver)
     delivery = Task.deliver(heartbeat, receiver)
     match fate {
       :lost => {}

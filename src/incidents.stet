@@ -10,8 +10,6 @@ pub data Period { start: Millis, length: PositiveMillis }
 
 pub fn Period.end(self) -> Int { @start + @length }
 
-fn Period.has(self, now: Millis) -> Bool { @start <= now < @end() }
-
 pub Period is Shown {
   fn text(self) -> Text { "{format_time(@start)}+{format_time(@length)}" }
 }
@@ -125,19 +123,67 @@ pub fn Incidents.all(self) -> List<Incident> {
     + @pauses.map(pause => Incident.pause(pause))
 }
 
-// What becomes of a heartbeat that's sent at `now` on `link`, which joins those two nodes.
-pub fn Incidents.transmit(
-  self,
-  edit link: Link,
-  sender: NodeId,
-  receiver: NodeId,
-  now: Millis,
-) -> Fate {
-  claim if is_across_partition(self, sender, receiver, now) { result is :lost }
+// Follows the bursts and partitions through a run, so that sending a heartbeat costs nothing for
+// those that are over or still to come.
+pub type Schedule {
+  given: List<Incident>,
+  now: Millis = 0,
+
+  // Positions in `given`.
+  upcoming: List<Size>,  // with the next to start at the end
+  current: List<Size>,   // in the order given, since the last burst wins
+}
+  claim every at in @upcoming { at < @given.size and @given[at].period().start > @now }
+  claim every at in @current { at < @given.size and is_during(@given[at].period(), @now) }
+  claim every i in 0..@upcoming.size, j in i..@upcoming.size {
+    @given[@upcoming[i]].period().start >= @given[@upcoming[j]].period().start
+  }
+
+  // None is dropped before it's over.
+  claim every at, incident in @given {
+    incident.period().end() <= @now or @current.has(at) or @upcoming.has(at)
+  }
+
+// It starts at time 0.
+pub fn Schedule.new(incidents: Incidents) -> Schedule {
+  claim result.now == 0
+  claim every burst: Burst {
+    result.given.has(:burst(burst)) == incidents.bursts.has(burst)
+  }
+
+  claim every partition: Partition {
+    result.given.has(:partition(partition)) == incidents.partitions.has(partition)
+  }
+
+  given = Incidents { ..incidents, pauses: [] }.all()
+  positions = List.filled_by(given.size, at => Size(at))
+  current = positions.filter(at => given[at].period().start == 0)
+  later = positions.filter(at => given[at].period().start > 0)
+  upcoming = later.sorted_by(at => -given[at].period().start)
+  Schedule { given, upcoming, current }
+}
+
+pub fn Schedule.advance(edit self, now: Millis) {
+  require now >= @now
+
+  claim @now == now and @given == old @given
+
+  while @upcoming.last() is some(next) and @given[next].period().start <= now {
+    @current.insert(@current.partition_point(at => at < next), next)
+    _ = @upcoming.pop()
+  }
+
+  @current.retain(at => now < @given[at].period().end())
+  @now = now
+}
+
+// What becomes of a heartbeat that's sent now on `link`, which joins those two nodes.
+pub fn Schedule.transmit(self, edit link: Link, sender: NodeId, receiver: NodeId) -> Fate {
+  claim if is_across_partition(@given, sender, receiver, @now) { result is :lost }
 
   var changes = List<Change>()
-  for burst in @bursts {
-    if burst.period.has(now) and burst.override.covers(sender, receiver) {
+  for at in @current {
+    if @given[at] is :burst(burst) and burst.override.covers(sender, receiver) {
       changes.extend(burst.override.changes)
     }
   }
@@ -145,7 +191,7 @@ pub fn Incidents.transmit(
   // The link makes its draw even if it's cut, so that later heartbeats get theirs.
   fate = link.transmit(changes)
   is_cut =
-    @partitions.any(partition => partition.period.has(now) and partition.cuts(sender, receiver))
+    @current.any(at => @given[at] is :partition(partition) and partition.cuts(sender, receiver))
   if is_cut { :lost } else { fate }
 }
 

@@ -11,8 +11,11 @@ fn fates(incidents: Incidents, sender: NodeId, receiver: NodeId) -> List<Fate> {
     overrides: [Override { sender: 2, receiver: none, changes: [:delay(2)] }],
   }
 
-  var link = network.link(1, sender, receiver)
-  List.filled_by(6, now => incidents.transmit(edit link, sender, receiver, now))
+  var link = network.link(1, sender, receiver), schedule = Schedule(incidents)
+  List.filled_by(6, now => {
+    schedule.advance(now)
+    schedule.transmit(edit link, sender, receiver)
+  })
 }
 
 test "a burst outranks --link, from its start until just before its end, on its own links" {

@@ -3,22 +3,24 @@ part of incidents
 
 spec fn is_during(period: Period, now: Int) -> Bool { 0 <= now - period.start < period.length }
 
-spec fn is_in_burst(incidents: Incidents, sender: NodeId, receiver: NodeId, now: Int) -> Bool {
-  any burst in incidents.bursts {
-    is_during(burst.period, now)
+spec fn is_in_burst(incidents: [Incident], sender: NodeId, receiver: NodeId, now: Int) -> Bool {
+  any incident in incidents {
+    incident is :burst(burst)
+      and is_during(burst.period, now)
       and (burst.override.sender else sender) == sender
       and (burst.override.receiver else receiver) == receiver
   }
 }
 
 spec fn is_across_partition(
-  incidents: Incidents,
+  incidents: [Incident],
   sender: NodeId,
   receiver: NodeId,
   now: Int,
 ) -> Bool {
-  any partition in incidents.partitions {
-    is_during(partition.period, now)
+  any incident in incidents {
+    incident is :partition(partition)
+      and is_during(partition.period, now)
       and partition.nodes.has(sender) != partition.nodes.has(receiver)
   }
 }
@@ -33,21 +35,20 @@ spec fn is_frozen(freezes: [Freeze], node: NodeId, now: Int) -> Bool {
 
 // The link is left just as it would be with no incidents, so the same holds of the next heartbeat.
 pub fn only_covered_heartbeats_change(
-  incidents: Incidents,
+  schedule: Schedule,
   link: Link,
   sender: NodeId,
   receiver: NodeId,
-  now: Millis,
 ) -> ProofOnly<Bool> {
   claim result
 
   var stormy = copy link, calm = copy link
-  fate = incidents.transmit(edit stormy, sender, receiver, now)
+  fate = schedule.transmit(edit stormy, sender, receiver)
   usual = calm.transmit()
   proof_only(
     identical(stormy, calm)
       and (fate == usual
-        or is_in_burst(incidents, sender, receiver, now)
-        or is_across_partition(incidents, sender, receiver, now))
+        or is_in_burst(schedule.given, sender, receiver, schedule.now)
+        or is_across_partition(schedule.given, sender, receiver, schedule.now))
   )
 }
