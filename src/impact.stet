@@ -14,8 +14,11 @@ pub data Impact {
 }
 
 pub type ImpactMeter {
-  pub readonly impacts: List<Impact>,                         // by incident
-  troubled: Map<(NodeId, NodeId), List<IncidentId>> = Map(),  // by watcher and then peer
+  pub readonly impacts: List<Impact>,  // by incident
+
+  // By watcher and then peer. A link's incidents are in the order in which they end, so those that
+  // a heartbeat settles are at the front.
+  troubled: Map<(NodeId, NodeId), List<IncidentId>> = Map(),
 
   // A heartbeat doesn't say when it was sent, but a node's stamps only rise. So each incident that
   // ends keeps the last stamp that each node had sent by then.
@@ -43,10 +46,13 @@ pub fn ImpactMeter.observe(edit self, now: Millis, event: Event, is_up: [Bool]) 
 }
 
 fn ImpactMeter.start(edit self, id: IncidentId) {
+  end = @impacts[id].incident.period().end()
   for sender in 0..@last_sent.size {
     for watcher in 0..@last_sent.size {
       if watcher != sender and @impacts[id].incident.has_link(sender, watcher) {
-        @troubled.get_or_insert((watcher, sender), []).push(id)
+        edit incidents = @troubled.get_or_insert((watcher, sender), [])
+        at = incidents.partition_point(other => @impacts[other].incident.period().end() <= end)
+        incidents.insert(at, id)
       }
     }
   }
@@ -62,19 +68,18 @@ fn ImpactMeter.count_suspicion(edit self, watcher: NodeId, about: NodeId, now: M
 }
 
 fn ImpactMeter.end_trouble(edit self, heartbeat: Heartbeat, watcher: NodeId, patience: Int) {
-  incidents = @troubled.get((watcher, heartbeat.sender)) else return
-  var remaining = List<IncidentId>()
+  edit incidents = @troubled.get((watcher, heartbeat.sender)) else return
+  var settled = 0
   for id in incidents {
-    if @sent_by_end.get(id) is some(stamps) and heartbeat.stamp > stamps[heartbeat.sender] {
-      @impacts[id].patience_left = max(@impacts[id].patience_left else patience, patience)
-    } else {
-      remaining.push(id)
-    }
+    stamps = @sent_by_end.get(id) else break
+    if heartbeat.stamp <= stamps[heartbeat.sender] { break }
+    @impacts[id].patience_left = max(@impacts[id].patience_left else patience, patience)
+    settled += 1
   }
 
-  if remaining.is_empty() {
+  if settled == incidents.size {
     _ = @troubled.swap_remove((watcher, heartbeat.sender))
-  } else {
-    @troubled[(watcher, heartbeat.sender)] = remaining
+  } else if settled > 0 {
+    incidents.remove_range(0, settled)
   }
 }
