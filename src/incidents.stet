@@ -181,17 +181,18 @@ pub fn Schedule.advance(edit self, now: Millis) {
 pub fn Schedule.transmit(self, edit link: Link, sender: NodeId, receiver: NodeId) -> Fate {
   claim if is_across_partition(@given, sender, receiver, @now) { result is :lost }
 
-  var changes = List<Change>()
+  var changes = List<Change>(), is_cut = false
   for at in @current {
-    if @given[at] is :burst(burst) and burst.override.covers(sender, receiver) {
-      changes.extend(burst.override.changes)
+    if @given[at] is :burst(burst) {
+      if burst.override.covers(sender, receiver) { changes.extend(burst.override.changes) }
+    } else if @given[at] is :partition(partition) and partition.cuts(sender, receiver) {
+      is_cut = true
+      break
     }
   }
 
   // The link makes its draw even if it's cut, so that later heartbeats get theirs.
   fate = link.transmit(changes)
-  is_cut =
-    @current.any(at => @given[at] is :partition(partition) and partition.cuts(sender, receiver))
   if is_cut { :lost } else { fate }
 }
 
