@@ -557,3 +557,14 @@ test "a silence makes a gap if a pause put off its forgetting, and none if it ca
     expect_output(arguments, "--show-links", escaped_forgetting_output, quiet)
   })
 }
+
+const large_partition_output: [u8] = embed "../test/large_partition.out"
+
+test "a partition of more than eight nodes is shortened in its row, and nowhere else"
+    with scenarios {
+  with_tool(() => {
+    arguments = "--nodes 12 --duration 8s --no-crashes --partition 0,1,2,3,4,5,6,7@1s+2s "
+      + "--partition 11,3,7,0,1,2,4,5,6@4s+2s"
+    expect_output(arguments, "--trace changes", large_partition_output, quiet)
+  })
+}
