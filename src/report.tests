@@ -1,3 +1,5 @@
+import ./cluster { ClusterSize }
+import ./incidents { Partition, Period }
 import ./scorecard { Detection, Mistakes }
 import ./suspicion { Tuning }
 
@@ -55,4 +57,12 @@ test "a percentile is the least time that covers that share of them" (times: Lis
   covering = times.filter(time => 100 * times.count(other => other <= time) >= percent * times.size)
   expect percentile(times.sorted(), percent)
     == (covering.min().map(least => format_seconds(least)) else "-")
+}
+
+test "the table fits in 80 columns, however many nodes a partition lists" (size: ClusterSize) {
+  nodes = List.filled_by(size - 1, at => Size(size - 1 - at))  // The longest ids come first.
+  partition = Partition { nodes, period: Period { start: 1000, length: 2000 } }
+  impacts = [Impact { incident: :partition(partition) }]
+  trial = Trial { tuning, traffic: Traffic {}, results: Results {}, impacts, nodes: [] }
+  for line in comparison([trial]).lines() { expect line.size <= 80 }
 }
