@@ -87,6 +87,8 @@
   START to the first, and the greatest patience just after a heartbeat that ended a link's trouble.
 - In the report, the traces and the replay line, bursts come first, then partitions, then pauses,
   each in the order given. A partition's nodes keep their order.
+- The row of a partition that lists more than eight nodes names the first three and counts the rest,
+  as in `0,1,2 and 97 more@1s+2s`. The traces, the replay line and a refusal have the whole list.
 - An incident is refused if its length is missing or zero, the run is over by its START, or it names
   an unknown node. So is a burst that `--link` would refuse, and a partition that lists every node,
   or one twice.

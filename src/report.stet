@@ -2,6 +2,7 @@
 import unicode
 import ./cluster { Scenario }
 import ./impact { Impact }
+import ./incidents { Incident }
 import ./scorecard { Results }
 import ./suspicion
 import ./trial { Traffic, Trial }
@@ -70,10 +71,20 @@ fn measures(trial: Trial) -> List<(Text, Text)> {
 
 fn impact_measures(impact: Impact) -> List<(Text, Text)> {
   [
-    ("suspected in {impact.incident}", "{impact.suspicions}"),
+    ("suspected in {short_name(impact.incident)}", "{impact.suspicions}"),
     ("  first after", time_if_any(impact.first_after)),
     ("  patience left", time_if_any(impact.patience_left)),
   ]
+}
+
+// The longest label sets the table's width, so a large partition isn't listed in full.
+fn short_name(incident: Incident) -> Text {
+  if incident is :partition(partition) and partition.nodes.size > 8 {
+    nodes = partition.nodes
+    "partition {nodes[0]},{nodes[1]},{nodes[2]} and {nodes.size - 3} more@{partition.period}"
+  } else {
+    "{incident}"
+  }
 }
 
 // What each watcher had learned of each peer by the end.

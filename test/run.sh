@@ -26,7 +26,7 @@ grep -q '^crashes noticed (once per watcher)  *199$' large
 # starts. That leaves 99 nodes and 100 to suspect each other across it.
 "$PROGRAM" --nodes 200 --duration 50s --no-crashes --loss 0 --burst all-all:repeat=50@5s+5s \
   --partition "$(seq -s , 0 99)@15s+10s" --pause 3@12s+30s > troubled
-grep -q '^suspected in partition 0,1,.*,99@15s+10s  *19800$' troubled
+grep -q '^suspected in partition 0,1,2 and 97 more@15s+10s  *19800$' troubled
 grep -q '^suspected in pause 3@12s+30s  *199$' troubled
 
 # Both sides of a long partition forget each other, except that nobody forgets node 3. Its pause is
