@@ -8,7 +8,10 @@
 ## Rules that must always hold
 1. A repeated or outdated heartbeat never lowers a score or changes the gap estimates.
 2. Once a newer incarnation is known, nothing from an older one makes that dead process look alive.
-3. Downtime never counts as an ordinary gap, whether it's the peer's or the watcher's own.
+3. Downtime never counts as an ordinary gap, whether it's the peer's or the watcher's own. The one
+   exception is a heartbeat that counts though its sender has died since, such as a copy of one that
+   the watcher missed. No receiver can tell it from a live peer's late heartbeat, so the gap that it
+   ends is recorded, with whatever downtime is in it.
 4. Suspicion follows each peer's own history, so an erratic link earns more patience than a steady
    one.
 5. A peer is suspected as soon as its score passes the threshold, and never sooner. A peer that

@@ -115,6 +115,19 @@ all that the receiver has heard from that peer. So a copy does count if its orig
 receiver was down, and nothing later has been heard. A peer's restart keeps the link's gaps and adds
 none.
 
+**A limit: a dead peer's downtime can get into a gap.** Such a copy, or a slow heartbeat, counts
+even if its sender has died since, because no receiver can tell it from a live peer's late one.
+Nothing in the report marks it. Here node 0 is down from 10s to 20s, and node 1 dies at 20s:
+
+    $ out/heartbeat --nodes 2 --loss 0 --jitter 0s --repeat 100 --duration 1m \
+        --crash 0@10s+10s --crash 1@20s
+
+Copies of two heartbeats that node 0 missed arrive at 22.6s and 28.3s. The crash takes 24.9s to
+notice, against 10.6s with `--repeat 0`: the silence starts 8.3s later, and the gap between the
+copies adds 6s of patience. That gap stays in the window like any other, even if the peer restarts.
+Such a heartbeat can arrive up to the link's delay, jitter and repeat delay, added together, after
+the crash. `--trace messages` shows it.
+
 ## Reading the report
 
 - "Delivered twice" counts every heartbeat that the network copies, even if its receiver is down or

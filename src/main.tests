@@ -568,3 +568,13 @@ test "a partition of more than eight nodes is shortened in its row, and nowhere 
     expect_output(arguments, "--trace changes", large_partition_output, quiet)
   })
 }
+
+// No receiver can tell these copies from late heartbeats, so README.md gives this as a limit.
+test "copies of missed heartbeats make a gap even after their sender has died" with scenarios {
+  with_tool(() => {
+    arguments = "--nodes 2 --loss 0 --jitter 0s --duration 1m --crash 0@10s+10s --crash 1@20s"
+    (repeat, gaps, time) = each((0, "0", "10.601s"), (100, "1", "24.881s"))
+    output = output_of("{arguments} --repeat {repeat} --show-links")
+    expect row(output, "1   0")[0] == gaps and row(output, "longest time") == [time]
+  })
+}
