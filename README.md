@@ -163,6 +163,10 @@ A burst on every link of 1,000 nodes adds about 70 MB, and a pause about 80 byte
 that waits. `--forget-after` adds about 70 bytes for each suspicion that began in the last TIME, and
 as much again each time that a watcher wakes with a peer still to forget.
 
+A run holds all of its random crashes in memory, at about 150 bytes each. So one with random crashes
+is refused, with exit 2, if nodes × duration ÷ (uptime + downtime), unrounded, is above 10,000,000.
+Two nodes at that limit take 1.5 GB. Runs with `--crash` or `--no-crashes` have no such limit.
+
 ## What's proved
 
 These are proved of each part on its own. That the simulator calls each part at the right time, and

@@ -578,3 +578,20 @@ test "copies of missed heartbeats make a gap even after their sender has died" w
     expect row(output, "1   0")[0] == gaps and row(output, "longest time") == [time]
   })
 }
+
+const long_without_crashes_output: [u8] = embed "../test/long_without_crashes.out"
+
+test "too many random crashes are refused, even with the default means" with scenarios {
+  with_tool(() => {
+    too_many = refusal(
+      "too many random crashes: --nodes * --duration / (--uptime + --downtime) must be at most 10,000,000"
+    )
+    flapping = "--nodes 2 --interval 1d --uptime 1ms --downtime 1ms"
+    expect run_command("{flapping} --duration 1y") == too_many
+    expect run_command("{flapping} --duration 10000.001s") == too_many
+
+    long = "--nodes 30 --duration 80000h --interval 8000h"
+    expect run_command(long) == too_many
+    expect_output("{long} --no-crashes", "", long_without_crashes_output, quiet)
+  })
+}

@@ -1,5 +1,6 @@
 // The command line.
 import cli
+import system
 import ./cluster { ClusterSize, Scenario }
 import ./gaps { GapCount }
 import ./incidents { Burst, Incidents, Partition, Pause, Period }
@@ -103,7 +104,17 @@ pub fn Options.problem(self) -> LogLine? {
     }
   }
 
-  none
+  @crash_count_problem()
+}
+
+// A run plans all of its crashes before it starts, and holds them in memory.
+const max_random_crashes = 10_000_000
+
+fn Options.crash_count_problem(self) -> LogLine? {
+  :random(uptime, downtime) = @plan() else return none
+  if @nodes * millis(@duration) <= max_random_crashes * (uptime + downtime) { return none }
+  limit = system.unquoted_line(max_random_crashes.with_commas())
+  "too many random crashes: --nodes * --duration / (--uptime + --downtime) must be at most {limit}"
 }
 
 fn Options.node_problem(self, id: NodeId) -> LogLine? {

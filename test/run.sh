@@ -55,3 +55,7 @@ for time in 1ms 10y; do
 done
 grep -q '^peers forgotten  *2$' long_1ms
 grep -q '^peers forgotten  *0$' long_10y
+
+# The most random crashes that are allowed.
+"$PROGRAM" --nodes 2 --duration 10000s --interval 1d --uptime 1ms --downtime 1ms > flapping
+grep -q 'with 10,000,000 crashes$' flapping
