@@ -25,8 +25,8 @@
    brings no forgetting nearer.
 9. Incidents leave the random crashes alone. Bursts and partitions change what the network does only
    to the heartbeats that they cover: every other is lost, delayed or copied just as without them.
-10. A run with no incidents prints exactly what it did before there were any, unless it has
-    `--forget-after`. A run without that option prints exactly what it did before there was one.
+10. A run with no pauses prints exactly what it always has, apart from a large partition's shorter
+    label and the refusal of too many random crashes.
 11. A silence in which a peer was forgotten never becomes a gap.
 12. Forgetting neither starts nor ends a suspicion.
 13. A watcher's own pause never hides, stretches or shortens a gap. Without `--forget-after`, once

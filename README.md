@@ -42,7 +42,7 @@ same losses, delays and crashes.
 ## Incidents
 
 Three options put the cluster through trouble, from START until just before START+LENGTH. Each can
-be repeated, and NOTES.md has their exact rules.
+be repeated, even thousands of times, and NOTES.md has their exact rules.
 
 - `--burst 2-all:loss=40,jitter=2s@5m+1m` changes some links for a while, as `--link` does.
 - `--partition 0,1@10m+30s` loses every heartbeat that's sent between those nodes and the rest.
@@ -154,18 +154,22 @@ with the patience, and as the windows fill. With the default settings:
 
 | Nodes | To start | Later |
 |-|-|-|
-| 200 | about 13 MB | 150 MB by 5m |
-| 1,000 | 320 MB | 1.3 GB by 15s |
+| 200 | about 14 MB | 150 MB by 5m |
+| 1,000 | 340 MB | 1.3 GB by 15s |
 | 2,000 | 1.3 GB | |
-| 10,000, the most allowed | about 32 GB (extrapolated, not run) | |
+| 10,000, the most allowed | about 33 GB (extrapolated, not run) | |
 
-A burst on every link of 1,000 nodes adds about 70 MB, and a pause about 80 bytes for each heartbeat
+A burst on every link of 1,000 nodes adds about 70 MB, and a pause about 90 bytes for each heartbeat
 that waits. `--forget-after` adds about 70 bytes for each suspicion that began in the last TIME, and
 as much again each time that a watcher wakes with a peer still to forget.
 
 A run holds all of its random crashes in memory, at about 150 bytes each. So one with random crashes
 is refused, with exit 2, if nodes × duration ÷ (uptime + downtime), unrounded, is above 10,000,000.
 Two nodes at that limit take 1.5 GB. Runs with `--crash` or `--no-crashes` have no such limit.
+
+A larger cluster can still run out of memory within the limit, since each restart leaves a timer for
+each peer until its patience is up. `--nodes 20 --duration 1000s --interval 40s --loss 100 --uptime
+1ms --downtime 1ms` takes over 5 GB.
 
 ## What's proved
 
@@ -220,6 +224,7 @@ prints what it answers, is only tested.
 - A heartbeat that's sent across a partition is lost, whatever a burst says. One that no burst or
   partition covers has the fate that it would have without them. What a burst does to the heartbeats
   that it covers is only tested.
+- Only the bursts and partitions in effect are consulted for a heartbeat.
 - Bursts and partitions don't disturb a link's later random draws. A pause can, since its node sends
   fewer heartbeats.
 - The times set aside for freezing a node cover just the moments that its pauses do. That pauses
@@ -235,6 +240,7 @@ The program panics if the simulator breaks one of these. That it never does is o
   that peer's silence, and its incarnation and sequence number stay within 64 bits.
 - A node is never given a heartbeat that arrived before the run, or the gap that it's timing, began.
 - Only a node that's up crashes.
+- No heartbeat is sent at an earlier time than the one before it.
 - A node wakes only after it was paused, and no earlier than the start of any of its silences.
 
 ## What's only tested
@@ -249,13 +255,14 @@ The program panics if the simulator breaks one of these. That it never does is o
   gaps that it would without its pauses. Drawn runs are made both ways.
 - That the simulator has a node forget on time, last in its millisecond and never while it's paused
   or down, and the count of peers forgotten. The model covers those too.
-- That incidents leave the random crashes alone, and that a run without `--forget-after` prints what
-  it used to, with or without them.
+- That incidents leave the random crashes alone, and that saved runs print what they used to.
+- That thousands of incidents, one after another, don't make a run much slower (test/recurring.sh).
 - Each crash's outcome and time to notice, the length of false suspicions, those that outlast a
   restart, and the healthy time. On the same kind of runs, they're worked out again from the plan of
   crashes (src/hindsight.tests).
 - The network's rates, the random crashes, the report's means, percentiles and rates, the traces,
-  `--show-links`, the command line, and that the replay line repeats its run.
+  `--show-links`, a large partition's label, the command line and its limit on random crashes, and
+  that the replay line repeats its run.
 - That nothing outside a node's rules panics.
 
 ## The code
