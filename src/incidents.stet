@@ -183,6 +183,8 @@ pub fn Schedule.transmit(self, edit link: Link, sender: NodeId, receiver: NodeId
 
   var changes = List<Change>(), is_cut = false
   for at in @current {
+    invariant changes.is_empty() or is_in_burst(@given, sender, receiver, @now)
+
     if @given[at] is :burst(burst) {
       if burst.override.covers(sender, receiver) { changes.extend(burst.override.changes) }
     } else if @given[at] is :partition(partition) and partition.cuts(sender, receiver) {
