@@ -4,6 +4,8 @@
 - Should a node that crashes while it's paused keep the stamps of what was waiting? It doesn't,
   since it never heard them. So a late copy of one can count after its restart, and start a gap,
   where without the pause it would have been ignored. Rule 13 is read as leaving that case out.
+  With `--nodes 2 --loss 0 --jitter 0s --repeat 100 --duration 40s --crash 0@19.5s+0.5s --crash
+  1@20s`, node 0 ends with no gaps, but with one if `--pause 0@10s+9.8s` is added.
 
 ## Rules that must always hold
 1. A repeated or outdated heartbeat never lowers a score or changes the gap estimates.
