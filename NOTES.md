@@ -1,12 +1,5 @@
 # Notes
 
-## Open questions about the spec
-- Should a node that crashes while it's paused keep the stamps of what was waiting? It doesn't,
-  since it never heard them. So a late copy of one can count after its restart, and start a gap,
-  where without the pause it would have been ignored. Rule 13 is read as leaving that case out.
-  With `--nodes 2 --loss 0 --jitter 0s --repeat 100 --duration 40s --crash 0@19.5s+0.5s --crash
-  1@20s`, node 0 ends with no gaps, but with one if `--pause 0@10s+9.8s` is added.
-
 ## Rules that must always hold
 1. A repeated or outdated heartbeat never lowers a score or changes the gap estimates.
 2. Once a newer incarnation is known, nothing from an older one makes that dead process look alive.
@@ -32,7 +25,8 @@
 11. A silence in which a peer was forgotten never becomes a gap.
 12. Forgetting neither starts nor ends a suspicion.
 13. A watcher's own pause never hides, stretches or shortens a gap. Without `--forget-after`, once
-    it has heard what waited, it has exactly the gaps that it would have without its pauses.
+    it has heard what waited, it has exactly the gaps that it would have without its pauses. A
+    node that crashes while paused never heard what waited, so it keeps none of those stamps.
 
 ## Other rules
 - Every node starts at time 0 as incarnation 1. It sends a heartbeat when it starts or restarts, and
