@@ -20,12 +20,36 @@ fn refusal(message: Str) -> CommandResult {
   CommandResult { exit_code: 2, stderr: "heartbeat: {message} (see --help)\n" }
 }
 
-// If this changes, so have the runs that people saved to replay.
-const default_output: [u8] = embed "../test/default.out"
+// None of these networks loses or copies a heartbeat, or varies its delay, so a run's times can be
+// worked out by hand. Most tests use this one, where a heartbeat takes 10ms.
+const perfect = "--loss 0 --repeat 0 --delay 10ms --jitter 0s"
 
-test "the default run stays the same" with scenarios {
-  with_tool(() => expect output_of("").bytes == default_output)
+// The saved runs were made with the default delay, and their outputs depend on it.
+const perfect_20ms = "--loss 0 --repeat 0 --jitter 0s"
+
+// The same, except that if a burst turns copying on, each copy arrives together with its original.
+// The setting is in the replay line, so even a saved run with no copies can't do without it.
+const instant_copies = "{perfect_20ms} --repeat-delay 0s"
+
+// If one of these changes, so have the runs that people saved to replay.
+const saved_outputs = embed "../test/saved/"
+
+// The arguments have to print test/saved/NAME.out, and so does the replay line that ends it.
+fn expect_saved_run(name: Str, arguments: Str) {
+  saved = saved_outputs.first_where(((file, _)) => file == "{name}.out")
+  (_, expected) = saved else panic("test/saved/ has no {name}.out")
+
+  // The replay line leaves out the options that only show more of the same run.
+  showing: List<Text> = ["--trace changes", "--trace messages", "--show-links"]
+  with_tool(() => {
+    output = output_of(arguments)
+    expect output.bytes == expected
+    replay = row(output, "replay with:") + showing.filter(option => arguments.contains(option))
+    expect output_of(replay.join(" ")) == output
+  })
 }
+
+test "the default run stays the same" with scenarios { expect_saved_run("default", "") }
 
 test "a network that loses everything leaves every peer suspected" with scenarios {
   with_tool(() => {
@@ -75,8 +99,6 @@ test "a time that's finer than a millisecond is refused wherever it's given" wit
     expect run_command("--duration 2s {option}{time}").exit_code == 2
   })
 }
-
-const perfect = "--loss 0 --repeat 0 --delay 10ms --jitter 0s"
 
 test "scripted crashes on a perfect network" with scenarios {
   with_tool(() => {
@@ -346,74 +368,53 @@ test "each incident has three rows at the end of the table" with scenarios {
   })
 }
 
-const quiet = "--loss 0 --repeat 0 --jitter 0s"
-const exact = "--loss 0 --repeat 0 --jitter 0s --repeat-delay 0s"
-
-// Runs the arguments, and then the replay line, which leaves out what's only shown.
-fn expect_output(arguments: Str, shown: Str, expected: [u8], network: Str = exact) {
-  output = output_of("{network} {arguments} {shown}".trim())
-  expect output.bytes == expected
-  expect output_of("{row(output, "replay with:").join(" ")} {shown}".trim()) == output
-}
-
-const partition_output: [u8] = embed "../test/partition.out"
-
 test "a partition slows the detection of a later crash" with scenarios {
-  with_tool(() => {
-    arguments = "--nodes 4 --duration 2m --threshold 2 --threshold 8 --crash 3@1m10.5s "
-      + "--partition 0,1@30s+20s"
-    expect_output(arguments, "", partition_output)
-  })
+  expect_saved_run(
+    "partition",
+    "{instant_copies} --nodes 4 --duration 2m --threshold 2 --threshold 8 --crash 3@1m10.5s "
+      + "--partition 0,1@30s+20s",
+  )
 }
-
-const pause_output: [u8] = embed "../test/pause.out"
 
 test "a pause is ridden out by a high threshold, and not by a low one" with scenarios {
-  with_tool(() => {
-    arguments =
-      "--nodes 2 --duration 40s --threshold 8 --threshold 20 --no-crashes --pause 1@20.5s+4s"
-    expect_output(arguments, "--trace changes --show-links", pause_output)
-  })
+  expect_saved_run(
+    "pause",
+    "{instant_copies} --nodes 2 --duration 40s --threshold 8 --threshold 20 --no-crashes "
+      + "--pause 1@20.5s+4s --trace changes --show-links",
+  )
 }
-
-const paused_watcher_output: [u8] = embed "../test/paused_watcher.out"
 
 test "a watcher's touching pauses put off its suspicion as one" with scenarios {
-  with_tool(() => {
-    arguments = "--nodes 2 --duration 40s --threshold 8 --crash 1@20.5s --pause 0@24s+3s "
-      + "--pause 0@21s+3s"
-    expect_output(arguments, "--trace changes --show-links", paused_watcher_output)
-  })
+  expect_saved_run(
+    "paused_watcher",
+    "{instant_copies} --nodes 2 --duration 40s --threshold 8 --crash 1@20.5s --pause 0@24s+3s "
+      + "--pause 0@21s+3s --trace changes --show-links",
+  )
 }
-
-const paused_restart_output: [u8] = embed "../test/paused_restart.out"
 
 test "a node that restarts during its pause is paused at once" with scenarios {
-  with_tool(() => {
-    arguments = "--nodes 2 --duration 40s --threshold 8 --crash 1@20s+2s --pause 1@15.5s+10s"
-    expect_output(arguments, "--trace changes --show-links", paused_restart_output)
-  })
+  expect_saved_run(
+    "paused_restart",
+    "{instant_copies} --nodes 2 --duration 40s --threshold 8 --crash 1@20s+2s "
+      + "--pause 1@15.5s+10s --trace changes --show-links",
+  )
 }
-
-const mixed_incidents_output: [u8] = embed "../test/mixed_incidents.out"
 
 test "a suspicion may count under several incidents" with scenarios {
-  with_tool(() => {
-    arguments = "--nodes 2 --duration 40s --threshold 8 --link 1-0:delay=50ms --no-crashes "
-      + "--partition 1@30s+1m --burst all-all:delay=4.5s,repeat=100@15s+3s "
-      + "--burst 1-0:delay=700ms@15s+20s"
-    expect_output(arguments, "--trace changes --show-links", mixed_incidents_output)
-  })
+  expect_saved_run(
+    "mixed_incidents",
+    "{instant_copies} --nodes 2 --duration 40s --threshold 8 --link 1-0:delay=50ms "
+      + "--no-crashes --partition 1@30s+1m --burst all-all:delay=4.5s,repeat=100@15s+3s "
+      + "--burst 1-0:delay=700ms@15s+20s --trace changes --show-links",
+  )
 }
 
-const overlapping_bursts_output: [u8] = embed "../test/overlapping_bursts.out"
-
 test "the last burst wins where two overlap" with scenarios {
-  with_tool(() => {
-    arguments = "--nodes 3 --duration 30s --threshold 8 --no-crashes "
-      + "--burst 2-all:loss=100@12s+2s --burst 2-0:loss=0@13s+1s"
-    expect_output(arguments, "--show-links", overlapping_bursts_output)
-  })
+  expect_saved_run(
+    "overlapping_bursts",
+    "{instant_copies} --nodes 3 --duration 30s --threshold 8 --no-crashes "
+      + "--burst 2-all:loss=100@12s+2s --burst 2-0:loss=0@13s+1s --show-links",
+  )
 }
 
 test "--forget-after is listed, and takes 1 ms to ten years" with scenarios {
@@ -441,64 +442,53 @@ test "both traces show a forgetting, after all else in its millisecond" with sce
   })
 }
 
-const forgotten_partition_output: [u8] = embed "../test/forgotten_partition.out"
-
 test "forgetting keeps a partition from slowing the detection of a later crash" with scenarios {
-  with_tool(() => {
-    arguments = "--nodes 4 --duration 2m --forget-after 10s --threshold 2 --threshold 8 "
-      + "--crash 3@1m10.5s --partition 0,1@30s+20s"
-    expect_output(arguments, "", forgotten_partition_output)
-  })
+  expect_saved_run(
+    "forgotten_partition",
+    "{instant_copies} --nodes 4 --duration 2m --forget-after 10s --threshold 2 --threshold 8 "
+      + "--crash 3@1m10.5s --partition 0,1@30s+20s",
+  )
 }
-
-const forgotten_crash_output: [u8] = embed "../test/forgotten_crash.out"
 
 test "a forgotten peer has no gaps, and the warm-up's guess" with scenarios {
-  with_tool(() => {
-    arguments = "--nodes 2 --duration 1m --forget-after 5s --threshold 8 " + "--crash 1@20.5s"
-    expect_output(arguments, "--trace changes --show-links", forgotten_crash_output)
-  })
+  expect_saved_run(
+    "forgotten_crash",
+    "{instant_copies} --nodes 2 --duration 1m --forget-after 5s --threshold 8 --crash 1@20.5s "
+      + "--trace changes --show-links",
+  )
 }
-
-const forgotten_just_in_time_output: [u8] = embed "../test/forgotten_just_in_time.out"
 
 test "a heartbeat that arrives just as its sender would be forgotten is in time" with scenarios {
-  with_tool(() => {
-    arguments = "--nodes 2 --duration 35s --forget-after 7.399s --threshold 7.99 --threshold 8 "
-      + "--no-crashes --burst 1-0:loss=100@21s+9s"
-    expect_output(arguments, "--trace changes --show-links", forgotten_just_in_time_output)
-  })
+  expect_saved_run(
+    "forgotten_just_in_time",
+    "{instant_copies} --nodes 2 --duration 35s --forget-after 7.399s --threshold 7.99 "
+      + "--threshold 8 --no-crashes --burst 1-0:loss=100@21s+9s --trace changes --show-links",
+  )
 }
-
-const forgotten_second_suspicion_output: [u8] = embed "../test/forgotten_second_suspicion.out"
 
 test "a suspicion that ends soon enough leads to no forgetting" with scenarios {
-  with_tool(() => {
-    arguments = "--nodes 2 --duration 1m --forget-after 10s --threshold 8 "
-      + "--crash 1@15.5s+5s --crash 1@30s+25.5s"
-    expect_output(arguments, "--trace changes --show-links", forgotten_second_suspicion_output)
-  })
+  expect_saved_run(
+    "forgotten_second_suspicion",
+    "{instant_copies} --nodes 2 --duration 1m --forget-after 10s --threshold 8 "
+      + "--crash 1@15.5s+5s --crash 1@30s+25.5s --trace changes --show-links",
+  )
 }
-
-const forgotten_after_restart_output: [u8] = embed "../test/forgotten_after_restart.out"
 
 test "a watcher that restarts times its next suspicion afresh" with scenarios {
-  with_tool(() => {
-    arguments = "--nodes 2 --duration 1m --forget-after 10s --threshold 8 "
-      + "--crash 1@20.5s --crash 0@30s+2s"
-    expect_output(arguments, "--trace changes --show-links", forgotten_after_restart_output)
-  })
+  expect_saved_run(
+    "forgotten_after_restart",
+    "{instant_copies} --nodes 2 --duration 1m --forget-after 10s --threshold 8 "
+      + "--crash 1@20.5s --crash 0@30s+2s --trace changes --show-links",
+  )
 }
-
-const forgotten_pause_output: [u8] = embed "../test/forgotten_pause.out"
 
 test "a peer that's paused for long is forgotten, and its link keeps its false suspicions"
     with scenarios {
-  with_tool(() => {
-    arguments = "--nodes 2 --duration 1m30s --forget-after 20s --threshold 8 --no-crashes "
-      + "--pause 1@20.5s+6s --pause 1@30s+40s"
-    expect_output(arguments, "--trace changes --show-links", forgotten_pause_output)
-  })
+  expect_saved_run(
+    "forgotten_pause",
+    "{instant_copies} --nodes 2 --duration 1m30s --forget-after 20s --threshold 8 "
+      + "--no-crashes --pause 1@20.5s+6s --pause 1@30s+40s --trace changes --show-links",
+  )
 }
 
 test "a watcher's short, frequent pauses leave a lossy link its patience" with scenarios {
@@ -517,56 +507,46 @@ test "a watcher that pauses once each interval still finishes its warm-up" with 
   })
 }
 
-const gap_across_pause_output: [u8] = embed "../test/gap_across_pause.out"
-
 test "a long gap is recorded whole, though the watcher paused in it" with scenarios {
-  with_tool(() => {
-    arguments = "--nodes 2 --duration 30s --threshold 3 --burst 1-0:loss=100@12s+3s "
-      + "--pause 0@13.5s+10ms --crash 1@20.5s"
-    expect_output(arguments, "--trace changes --show-links", gap_across_pause_output, quiet)
-  })
+  expect_saved_run(
+    "gap_across_pause",
+    "{perfect_20ms} --nodes 2 --duration 30s --threshold 3 --burst 1-0:loss=100@12s+3s "
+      + "--pause 0@13.5s+10ms --crash 1@20.5s --trace changes --show-links",
+  )
 }
-
-const gaps_that_waited_output: [u8] = embed "../test/gaps_that_waited.out"
 
 test "heartbeats that wait out a pause don't make a steady link look erratic" with scenarios {
-  with_tool(() => {
-    pauses = List.filled_by(7, at => "--pause 0@{2 * at}s+50ms").join(" ")
-    arguments = "--nodes 2 --duration 30s --crash 1@12.5s {pauses}"
-    expect_output(arguments, "--show-links", gaps_that_waited_output, quiet)
-  })
+  pauses = List.filled_by(7, at => "--pause 0@{2 * at}s+50ms").join(" ")
+  expect_saved_run(
+    "gaps_that_waited",
+    "{perfect_20ms} --nodes 2 --duration 30s --crash 1@12.5s {pauses} --show-links",
+  )
 }
-
-const restart_that_waited_output: [u8] = embed "../test/restart_that_waited.out"
 
 test "neither a copy nor a peer's restart makes a gap while the watcher is paused" with scenarios {
-  with_tool(() => {
-    echoing = "--loss 0 --repeat 100 --repeat-delay 0s --jitter 0s"
-    arguments = "--nodes 2 --duration 40s --pause 0@12.5s+20s --crash 1@15.5s+10.2s"
-    expect_output(arguments, "--trace changes --show-links", restart_that_waited_output, echoing)
-  })
+  expect_saved_run(
+    "restart_that_waited",
+    "--loss 0 --repeat 100 --repeat-delay 0s --jitter 0s --nodes 2 --duration 40s "
+      + "--pause 0@12.5s+20s --crash 1@15.5s+10.2s --trace changes --show-links",
+  )
 }
-
-const escaped_forgetting_output: [u8] = embed "../test/escaped_forgetting.out"
 
 test "a silence makes a gap if a pause put off its forgetting, and none if it came first"
     with scenarios {
-  with_tool(() => {
-    arguments = "--nodes 3 --duration 40s --no-crashes --forget-after 5s "
-      + "--burst 1-0:loss=100@12s+18s --burst 2-0:loss=100@21s+9s --pause 0@25.5s+6s"
-    expect_output(arguments, "--show-links", escaped_forgetting_output, quiet)
-  })
+  expect_saved_run(
+    "escaped_forgetting",
+    "{perfect_20ms} --nodes 3 --duration 40s --no-crashes --forget-after 5s "
+      + "--burst 1-0:loss=100@12s+18s --burst 2-0:loss=100@21s+9s --pause 0@25.5s+6s --show-links",
+  )
 }
-
-const large_partition_output: [u8] = embed "../test/large_partition.out"
 
 test "a partition of more than eight nodes is shortened in its row, and nowhere else"
     with scenarios {
-  with_tool(() => {
-    arguments = "--nodes 12 --duration 8s --no-crashes --partition 0,1,2,3,4,5,6,7@1s+2s "
-      + "--partition 11,3,7,0,1,2,4,5,6@4s+2s"
-    expect_output(arguments, "--trace changes", large_partition_output, quiet)
-  })
+  expect_saved_run(
+    "large_partition",
+    "{perfect_20ms} --nodes 12 --duration 8s --no-crashes --partition 0,1,2,3,4,5,6,7@1s+2s "
+      + "--partition 11,3,7,0,1,2,4,5,6@4s+2s --trace changes",
+  )
 }
 
 // No receiver can tell these copies from late heartbeats, so README.md gives this as a limit.
@@ -579,7 +559,7 @@ test "copies of missed heartbeats make a gap even after their sender has died" w
   })
 }
 
-const long_without_crashes_output: [u8] = embed "../test/long_without_crashes.out"
+const long_run = "--nodes 30 --duration 80000h --interval 8000h"
 
 test "too many random crashes are refused, even with the default means" with scenarios {
   with_tool(() => {
@@ -589,9 +569,10 @@ test "too many random crashes are refused, even with the default means" with sce
     flapping = "--nodes 2 --interval 1d --uptime 1ms --downtime 1ms"
     expect run_command("{flapping} --duration 1y") == too_many
     expect run_command("{flapping} --duration 10000.001s") == too_many
-
-    long = "--nodes 30 --duration 80000h --interval 8000h"
-    expect run_command(long) == too_many
-    expect_output("{long} --no-crashes", "", long_without_crashes_output, quiet)
+    expect run_command(long_run) == too_many
   })
+}
+
+test "a run that's too long for random crashes is accepted without them" with scenarios {
+  expect_saved_run("long_without_crashes", "{perfect_20ms} {long_run} --no-crashes")
 }
