@@ -14,6 +14,22 @@ test "scripted crashes on a perfect network" with scenarios {
   })
 }
 
+test "a crash just after a heartbeat takes an interval longer to notice" with scenarios {
+  expect_saved_run(
+    "crash_as_heartbeat_is_due",
+    "{perfect_20ms} --nodes 3 --duration 80s --threshold 2 --crash 1@70s --crash 2@70.001s "
+      + "--trace changes",
+  )
+}
+
+test "a crash isn't noticed by a node that crashes with it, or after the run ends" with scenarios {
+  expect_saved_run(
+    "simultaneous_crashes",
+    "{perfect_20ms} --nodes 4 --duration 10s --interval 333ms --window 3 --crash 1@5s "
+      + "--crash 2@5s --crash 3@9.9s --show-links",
+  )
+}
+
 test "a network that loses everything leaves every peer suspected" with scenarios {
   with_tool(() => {
     output = output_of("--nodes 3 --duration 1m --loss 100 --no-crashes")
@@ -57,6 +73,23 @@ test "thresholds are compared on the same run, each as if it were alone" with sc
       expect row(output, label) == row(hasty, label) + row(patient, label)
     }
   })
+}
+
+test "a crash counts as noticed even if a late heartbeat ends the suspicion" with scenarios {
+  expect_saved_run(
+    "withdrawn_suspicion",
+    "{perfect_20ms} --nodes 2 --duration 1m --burst 1-0:delay=10s@20s+1s --crash 1@20.5s+11s "
+      + "--trace changes --show-links",
+  )
+}
+
+test "outdated heartbeats and an older incarnation's don't put off a suspicion" with scenarios {
+  expect_saved_run(
+    "stale_heartbeats",
+    "{perfect_20ms} --nodes 2 --duration 40s --burst 1-0:delay=2.5s@15s+1s "
+      + "--burst 1-0:delay=10s@20s+1s --crash 1@20.5s+0.5s --crash 1@23.5s --trace changes "
+      + "--show-links",
+  )
 }
 
 // No receiver can tell these copies from late heartbeats, so README.md gives this as a limit.

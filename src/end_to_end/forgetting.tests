@@ -43,6 +43,14 @@ test "a suspicion that ends soon enough leads to no forgetting" with scenarios {
   )
 }
 
+test "a forgotten peer's second crash is noticed later than its first" with scenarios {
+  expect_saved_run(
+    "forgotten_second_crash",
+    "{perfect_20ms} --nodes 2 --duration 2m --margin 50ms --warm-up 4 --forget-after 10s "
+      + "--crash 1@30s+20s --crash 1@51s --trace changes",
+  )
+}
+
 test "a watcher that restarts times its next suspicion afresh" with scenarios {
   expect_saved_run(
     "forgotten_after_restart",
@@ -56,6 +64,14 @@ test "forgetting keeps a partition from slowing the detection of a later crash" 
     "forgotten_partition",
     "{instant_copies} --nodes 4 --duration 2m --forget-after 10s --threshold 2 --threshold 8 "
       + "--crash 3@1m10.5s --partition 0,1@30s+20s",
+  )
+}
+
+test "a series of growing partitions escapes forgetting" with scenarios {
+  expect_saved_run(
+    "growing_partitions",
+    "{perfect_20ms} --nodes 2 --duration 3m --no-crashes --forget-after 10s "
+      + "--partition 0@30s+11s --partition 0@45s+25s --partition 0@75s+45s",
   )
 }
 

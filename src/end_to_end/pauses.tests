@@ -89,3 +89,13 @@ test "neither a copy nor a peer's restart makes a gap while the watcher is pause
       + "--pause 0@12.5s+20s --crash 1@15.5s+10.2s --trace changes --show-links",
   )
 }
+
+// It never heard what waited, so the copies that come after its restart count, and make a gap.
+test "a node that crashes while paused keeps none of the stamps that waited" with scenarios {
+  with_tool(() => {
+    arguments = "--nodes 2 --loss 0 --jitter 0s --repeat 100 --duration 40s "
+      + "--crash 0@19.5s+0.5s --crash 1@20s --show-links"
+    expect row(output_of(arguments), "1   0")[0] == "0"
+    expect row(output_of("{arguments} --pause 0@10s+9.8s"), "1   0")[0] == "1"
+  })
+}

@@ -122,3 +122,32 @@ test "pauses that can't happen are refused" with scenarios {
       == refusal("--pause must be NODE@START+LENGTH with a length above 0, such as 2@90s+4s")
   })
 }
+
+test "of several mistakes, the one that's reported goes by its option and not its place"
+    with scenarios {
+  with_tool(() => {
+    // Each of these outranks all that come before it.
+    mistakes: List<Text> = [
+      "--pause 9@1s+1s",
+      "--partition 9@1s+1s",
+      "--burst 1-1:loss=5@1s+1s",
+      "--crash 1@9s --crash 1@1s",
+      "--crash 9@1s",
+      "--link 1-1:loss=5",
+    ]
+    for at, mistake in mistakes {
+      expect run_command(mistakes[..at + 1].join(" ")) == run_command(mistake)
+    }
+
+    expect run_command("--pause 9@1s+1s --burst 1-1:loss=5@1s+1s --crash 1@9s --crash 1@1s")
+      == refusal(`--crash "1@9s": that node is already down`)
+  })
+}
+
+test "a mistake in an option's nodes is reported ahead of one in its time" with scenarios {
+  with_tool(() => {
+    expect run_command("--crash 9@2h") == refusal(`--crash "9@2h0m0s": the nodes are 0 to 4`)
+    expect run_command("--pause 9@1s+1s --partition 1,0,1@2h+1s")
+      == refusal(`--partition "1,0,1@2h0m0s+1s": node 1 is listed twice`)
+  })
+}
