@@ -1,5 +1,5 @@
 // Runs the nodes on the simulated network, jumping from one scheduled task to the next.
-import ./incidents { Freeze, IncidentId, Incidents, Schedule }
+import ./incidents { Freeze, Incident, IncidentId, Schedule, merge_pauses }
 import ./network { Fate, Link, Network }
 import ./node { Heartbeat, Node, NodeId }
 import ./outages { Plan }
@@ -17,7 +17,7 @@ pub data Scenario {
   duration: PositiveMillis,
   network: Network,
   plan: Plan,
-  incidents: Incidents = Incidents {},
+  incidents: List<Incident> = [],  // in the order in which they're traced, reported and replayed
 }
 
 pub type Event =
@@ -121,12 +121,12 @@ fn Cluster.new(scenario: Scenario, tuning: Tuning) -> Cluster {
     }
   }
 
-  for id, incident in scenario.incidents.all() {
+  for id, incident in scenario.incidents {
     cluster.agenda.add(incident.period().start, :announce_start(id))
     cluster.agenda.add(incident.period().end(), :announce_end(id))
   }
 
-  for freeze in scenario.incidents.freezes() {
+  for freeze in merge_pauses(scenario.incidents) {
     cluster.agenda.add(freeze.start, :freeze(freeze))
     cluster.agenda.add(freeze.end, :wake(freeze.node))
   }

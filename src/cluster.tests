@@ -102,27 +102,24 @@ test "a heartbeat that no burst or partition covers fares just as it does withou
 ) {
   // Pauses change which heartbeats are sent, so both runs have them.
   scenario = setup.scenario()
-  calm = Scenario { ..scenario, incidents: Incidents { pauses: scenario.incidents.pauses } }
+  calm = Scenario { ..scenario, incidents: scenario.incidents.filter(each => each is :pause(_)) }
   stormy_sends = sends_of(events_of(scenario, setup.tuning()))
   calm_sends = sends_of(events_of(calm, setup.tuning()))
   expect stormy_sends.size == calm_sends.size
   for index, (at, heartbeat, receiver, _) in calm_sends {
-    is_covered = scenario.incidents.bursts.any(burst => {
-      burst.period.start <= at < burst.period.end()
-        and burst.override.covers(heartbeat.sender, receiver)
+    in_effect = scenario.incidents.filter(each => each.period().start <= at < each.period().end())
+    is_covered = in_effect.any(incident => match incident {
+      :burst(burst) => burst.override.covers(heartbeat.sender, receiver)
+      :partition(cut) => cut.nodes.count(id => id == heartbeat.sender or id == receiver) == 1
+      :pause(_) => false
     })
 
-    is_cut = scenario.incidents.partitions.any(partition => {
-      partition.period.start <= at < partition.period.end()
-        and partition.nodes.count(id => id == heartbeat.sender or id == receiver) == 1
-    })
-
-    expect is_covered or is_cut or stormy_sends[index] == calm_sends[index]
+    expect is_covered or stormy_sends[index] == calm_sends[index]
   }
 }
 
 test "incidents leave the crashes alone" (setup: Setup) {
-  runs = [setup.scenario(), Scenario { ..setup.scenario(), incidents: Incidents {} }]
+  runs = [setup.scenario(), Scenario { ..setup.scenario(), incidents: [] }]
   crashes = runs.map(scenario => {
     events = events_of(scenario, setup.tuning())
     events.filter(((_, event)) => event is :crashed(_) | :restarted(_, _))
@@ -136,7 +133,7 @@ fn pause(node: NodeId, start: Millis, length: PositiveMillis) -> Pause {
 }
 
 fn paused_pair(pauses: List<Pause>, outages: List<Outage> = []) -> Scenario {
-  Scenario { ..pair(outages), incidents: Incidents { pauses } }
+  Scenario { ..pair(outages), incidents: pauses.map(each => Incident.pause(each)) }
 }
 
 fn send_times_of_node_1(scenario: Scenario) -> List<Int> {
@@ -181,9 +178,9 @@ test "however a node is paused, it never suspects a punctual peer or records an 
 // Each heartbeat that a watcher counted, with the patience just after it, and its gaps at the end.
 data Learned { counted: List<(Heartbeat, Int)>, gaps: List<List<Millis>> }
 
-fn learned_by(watcher: NodeId, setup: Setup, pauses: [Pause]) -> Learned {
-  var scenario = setup.scenario(), counted = List<(Heartbeat, Int)>()
-  scenario.incidents.pauses = pauses
+fn learned_by(watcher: NodeId, setup: Setup, incidents: [Incident]) -> Learned {
+  scenario = Scenario { ..setup.scenario(), incidents }
+  var counted = List<(Heartbeat, Int)>()
   nodes = run(scenario, Tuning { ..setup.tuning(), forget_after: none }, (_, event) => {
     if event is :counted(heartbeat, receiver, patience) and receiver == watcher {
       counted.push((heartbeat, patience))
@@ -203,10 +200,13 @@ fn is_heard_out(given: Pause, scenario: Scenario) -> Bool {
 
 test "a watcher learns exactly the gaps that it would without its pauses" (setup: Setup) {
   scenario = setup.scenario()
-  pauses = scenario.incidents.pauses.filter(each => is_heard_out(each, scenario))
+  paused = scenario.incidents.filter(each => {
+    if each is :pause(given) { is_heard_out(given, scenario) } else { true }
+  })
+
   for watcher in 0..scenario.size {
-    expect learned_by(watcher, setup, pauses)
-      == learned_by(watcher, setup, pauses.filter(each => each.node != watcher))
+    unpaused = paused.filter(each => not (each is :pause(given) and given.node == watcher))
+    expect learned_by(watcher, setup, paused) == learned_by(watcher, setup, unpaused)
   }
 }
 

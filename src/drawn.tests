@@ -1,7 +1,7 @@
 // Small, stormy runs for tests to draw.
 import random
 import ./cluster { Scenario }
-import ./incidents { Burst, Incidents, Partition, Pause, Period }
+import ./incidents { Burst, Incident, Partition, Pause, Period }
 import ./network { Change, Conditions, Network, Override }
 import ./outages { Outage, Plan }
 import ./suspicion { Score, Tuning }
@@ -55,23 +55,25 @@ pub fn Setup.scenario(self) -> Scenario {
 }
 
 // They fall on a grid too, which is that of the crashes if those have one.
-fn Setup.incidents(self) -> Incidents {
+fn Setup.incidents(self) -> List<Incident> {
   step = if @crashes is :on_a_grid(size) { 3 * size } else { 2 * @interval }
   var rng = random.stream(@seed, 1 << 50)
-  Incidents {
-    bursts: List.filled_by(@bursts, _ => Burst {
-      override: some_override(edit rng, @size),
-      period: some_period(edit rng, step),
-    }),
-    partitions: List.filled_by(@partitions, _ => Partition {
-      nodes: rng.sample(List.filled_by(@size, id => Size(id)), rng.between(1, @size - 1)),
-      period: some_period(edit rng, step),
-    }),
-    pauses: List.filled_by(@pauses, _ => Pause {
-      node: rng.below(@size),
-      period: some_period(edit rng, step),
-    }),
-  }
+  bursts = List.filled_by(@bursts, _ => Incident.burst(Burst {
+    override: some_override(edit rng, @size),
+    period: some_period(edit rng, step),
+  }))
+
+  partitions = List.filled_by(@partitions, _ => Incident.partition(Partition {
+    nodes: rng.sample(List.filled_by(@size, id => Size(id)), rng.between(1, @size - 1)),
+    period: some_period(edit rng, step),
+  }))
+
+  pauses = List.filled_by(@pauses, _ => Incident.pause(Pause {
+    node: rng.below(@size),
+    period: some_period(edit rng, step),
+  }))
+
+  bursts + partitions + pauses
 }
 
 // Half of them are crowded into the first few steps, so that they often touch and overlap.

@@ -107,87 +107,75 @@ pub fn Incident.has_link(self, sender: NodeId, receiver: NodeId) -> Bool {
   }
 }
 
-pub data Incidents {
-  bursts: List<Burst> = [],
-  partitions: List<Partition> = [],
-  pauses: List<Pause> = [],
-}
-
-// An incident's position in this list.
+// An incident's position in its run's list, which is `Scenario.incidents`.
 pub type IncidentId = Size
 
-// In the order in which they're traced, reported and replayed.
-pub fn Incidents.all(self) -> List<Incident> {
-  @bursts.map(burst => Incident.burst(burst))
-    + @partitions.map(partition => Incident.partition(partition))
-    + @pauses.map(pause => Incident.pause(pause))
-}
-
 // Follows the bursts and partitions through a run, so that sending a heartbeat costs nothing for
-// those that are over or still to come.
+// those that are over or still to come, or for pauses.
 pub type Schedule {
-  given: List<Incident>,
+  incidents: List<Incident>,  // by id
   now: Millis = 0,
-
-  // Positions in `given`.
-  upcoming: List<Size>,  // with the next to start at the end
-  current: List<Size>,   // in the order given, since the last burst wins
+  upcoming: List<IncidentId>,  // with the next to start at the end
+  current: List<IncidentId>,   // in the order given, since the last burst wins
 }
-  claim every at in @upcoming { at < @given.size and @given[at].period().start > @now }
-  claim every at in @current { at < @given.size and is_during(@given[at].period(), @now) }
+  claim every id in @upcoming {
+    id < @incidents.size and @incidents[id].period().start > @now
+  }
+  claim every id in @current {
+    id < @incidents.size and is_during(@incidents[id].period(), @now)
+  }
   claim every i in 0..@upcoming.size, j in i..@upcoming.size {
-    @given[@upcoming[i]].period().start >= @given[@upcoming[j]].period().start
+    @incidents[@upcoming[i]].period().start >= @incidents[@upcoming[j]].period().start
   }
 
-  // None is dropped before it's over.
-  claim every at, incident in @given {
-    incident.period().end() <= @now or @current.has(at) or @upcoming.has(at)
+  // No pause is followed, and no burst or partition is dropped before it's over.
+  claim every id, incident in @incidents {
+    is_followed = @current.has(id) or @upcoming.has(id)
+    if incident is :pause(_) {
+      not is_followed
+    } else {
+      is_followed or incident.period().end() <= @now
+    }
   }
 
 // It starts at time 0.
-pub fn Schedule.new(incidents: Incidents) -> Schedule {
+pub fn Schedule.new(incidents: [Incident]) -> Schedule {
   claim result.now == 0
-  claim every burst: Burst {
-    result.given.has(:burst(burst)) == incidents.bursts.has(burst)
-  }
+  claim result.incidents == incidents
 
-  claim every partition: Partition {
-    result.given.has(:partition(partition)) == incidents.partitions.has(partition)
-  }
-
-  given = Incidents { ..incidents, pauses: [] }.all()
-  positions = List.filled_by(given.size, at => Size(at))
-  current = positions.filter(at => given[at].period().start == 0)
-  later = positions.filter(at => given[at].period().start > 0)
-  upcoming = later.sorted_by(at => -given[at].period().start)
-  Schedule { given, upcoming, current }
+  ids = List.filled_by(incidents.size, id => IncidentId(id))
+  followed = ids.filter(id => incidents[id] is not :pause(_))
+  current = followed.filter(id => incidents[id].period().start == 0)
+  later = followed.filter(id => incidents[id].period().start > 0)
+  upcoming = later.sorted_by(id => -incidents[id].period().start)
+  Schedule { incidents, upcoming, current }
 }
 
 pub fn Schedule.advance(edit self, now: Millis) {
   require now >= @now
 
-  claim @now == now and @given == old @given
+  claim @now == now and @incidents == old @incidents
 
-  while @upcoming.last() is some(next) and @given[next].period().start <= now {
-    @current.insert(@current.partition_point(at => at < next), next)
+  while @upcoming.last() is some(next) and @incidents[next].period().start <= now {
+    @current.insert(@current.partition_point(id => id < next), next)
     _ = @upcoming.pop()
   }
 
-  @current.retain(at => now < @given[at].period().end())
+  @current.retain(id => now < @incidents[id].period().end())
   @now = now
 }
 
 // What becomes of a heartbeat that's sent now on `link`, which joins those two nodes.
 pub fn Schedule.transmit(self, edit link: Link, sender: NodeId, receiver: NodeId) -> Fate {
-  claim if is_across_partition(@given, sender, receiver, @now) { result is :lost }
+  claim if is_across_partition(@incidents, sender, receiver, @now) { result is :lost }
 
   var changes = List<Change>(), is_cut = false
-  for at in @current {
-    invariant changes.is_empty() or is_in_burst(@given, sender, receiver, @now)
+  for id in @current {
+    invariant changes.is_empty() or is_in_burst(@incidents, sender, receiver, @now)
 
-    if @given[at] is :burst(burst) {
+    if @incidents[id] is :burst(burst) {
       if burst.override.covers(sender, receiver) { changes.extend(burst.override.changes) }
-    } else if @given[at] is :partition(partition) and partition.cuts(sender, receiver) {
+    } else if @incidents[id] is :partition(partition) and partition.cuts(sender, receiver) {
       is_cut = true
       break
     }
@@ -201,12 +189,15 @@ pub fn Schedule.transmit(self, edit link: Link, sender: NodeId, receiver: NodeId
 // A node's pauses that overlap or touch, taken as one.
 pub data Freeze { node: NodeId, start: Millis, end: Int }
 
-pub fn Incidents.freezes(self) -> List<Freeze> {
+pub fn merge_pauses(incidents: [Incident]) -> List<Freeze> {
   claim every node: NodeId, now: Int {
-    is_frozen(result, node, now) == is_paused(@pauses, node, now)
+    is_frozen(result, node, now) == any incident in incidents {
+      incident is :pause(pause) and pause.node == node and is_during(pause.period, now)
+    }
   }
 
-  in_order = @pauses.sorted_by(pause => (pause.node, pause.period.start))
+  pauses = incidents.filter_map(incident => if incident is :pause(pause) { pause } else { none })
+  in_order = pauses.sorted_by(pause => (pause.node, pause.period.start))
   var freezes = List<Freeze>()
   for at, Pause { node, period } in in_order {
     invariant every id: NodeId, now: Int {

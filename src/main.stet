@@ -19,9 +19,8 @@ fn run_trial(
 ) -> Trial {
   detail = trace else return trial.run(scenario, tuning, (_, _) => {})
   write("events at threshold {tuning.threshold}\n")
-  incidents = scenario.incidents.all()
   traced = trial.run(scenario, tuning, (now, event) => {
-    if detail.shows(event) { write(timeline.line(now, event, incidents)) }
+    if detail.shows(event) { write(timeline.line(now, event, scenario.incidents)) }
   })
 
   write("\n")

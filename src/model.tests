@@ -144,18 +144,23 @@ fn impact_of(incident: Incident, records: Map<(Int, Int), LinkRecord>) -> Impact
   }
 }
 
-fn burst_settings(scenario: Scenario, sender: Int, receiver: Int, now: Int) -> List<Change> {
-  covering = scenario.incidents.bursts.filter(burst => {
-    is_during(burst.period, now) and is_link_of(:burst(burst), sender, receiver)
-  })
+fn covers(incident: Incident, sender: Int, receiver: Int, now: Int) -> Bool {
+  is_during(incident.period(), now) and is_link_of(incident, sender, receiver)
+}
 
-  covering.flat_map(burst => burst.override.changes)
+fn burst_settings(scenario: Scenario, sender: Int, receiver: Int, now: Int) -> List<Change> {
+  var settings = List<Change>()
+  for incident in scenario.incidents {
+    if incident is :burst(burst) and covers(incident, sender, receiver, now) {
+      settings.extend(burst.override.changes)
+    }
+  }
+
+  settings
 }
 
 fn is_cut(scenario: Scenario, sender: Int, receiver: Int, now: Int) -> Bool {
-  scenario.incidents.partitions.any(partition => {
-    is_during(partition.period, now) and is_link_of(:partition(partition), sender, receiver)
-  })
+  scenario.incidents.any(each => each is :partition(_) and covers(each, sender, receiver, now))
 }
 
 fn modeled_run(scenario: Scenario, tuning: Tuning) -> Modeled {
@@ -171,7 +176,9 @@ fn modeled_run(scenario: Scenario, tuning: Tuning) -> Modeled {
   }
 
   paused = List.filled_by(scenario.size, node => List.filled_by(scenario.duration, now => {
-    scenario.incidents.pauses.any(pause => pause.node == node and is_during(pause.period, now))
+    scenario.incidents.any(incident => {
+      incident is :pause(pause) and pause.node == node and is_during(pause.period, now)
+    })
   }))
 
   var processes = List.filled(scenario.size, Process {})
@@ -272,7 +279,7 @@ fn modeled_run(scenario: Scenario, tuning: Tuning) -> Modeled {
     messages.retain(message => message.heard > now)
   }
 
-  impacts = scenario.incidents.all().map(incident => impact_of(incident, records))
+  impacts = scenario.incidents.map(incident => impact_of(incident, records))
   Modeled { opinions, forgettings, traffic, impacts }
 }
 

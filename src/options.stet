@@ -3,7 +3,7 @@ import cli
 import system
 import ./cluster { ClusterSize, Scenario }
 import ./gaps { GapCount }
-import ./incidents { Burst, Incidents, Partition, Pause, Period }
+import ./incidents { Burst, Incident, Partition, Pause, Period }
 import ./network { Conditions, Network, Override, Percent }
 import ./node { NodeId }
 import ./outages { Outage, Plan }
@@ -152,6 +152,13 @@ fn Options.plan(self) -> Plan {
   :random(millis(@uptime else 10m), millis(@downtime else 20s))
 }
 
+// The kinds come in this order, however they were mixed on the command line.
+fn Options.incidents(self) -> List<Incident> {
+  @bursts.map(burst => Incident.burst(burst))
+    + @partitions.map(partition => Incident.partition(partition))
+    + @pauses.map(pause => Incident.pause(pause))
+}
+
 pub fn Options.scenario(self) -> Scenario {
   conditions = Conditions {
     loss: @loss,
@@ -167,7 +174,7 @@ pub fn Options.scenario(self) -> Scenario {
     duration: millis(@duration),
     network: Network { conditions, overrides: @links },
     plan: @plan(),
-    incidents: Incidents { bursts: @bursts, partitions: @partitions, pauses: @pauses },
+    incidents: @incidents(),
   }
 }
 

@@ -20,7 +20,7 @@ pub fn arguments(scenario: Scenario, tunings: [Tuning]) -> Text {
   if forget_after is some(time) { words.push("--forget-after {format_time(time)}") }
   for tuning in tunings { words.push("--threshold {tuning.threshold}") }
   words += network_arguments(scenario.network) + plan_arguments(scenario.plan)
-  for incident in scenario.incidents.all() { words.push("--{incident}") }
+  for incident in scenario.incidents { words.push("--{incident}") }
   words.join(" ")
 }
 

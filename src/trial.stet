@@ -46,7 +46,7 @@ pub data Trial {
 pub fn run<E>(scenario: Scenario, tuning: Tuning, observe: fn(Millis, Event) fails E) -> Trial
     uses nothing {
   var scorecard = Scorecard(scenario.size), traffic = Traffic {}, forgettings = 0
-  var meter = ImpactMeter(scenario.size, scenario.incidents.all())
+  var meter = ImpactMeter(scenario.size, scenario.incidents)
   nodes = cluster.run(scenario, tuning, (now, event) => {
     scorecard.observe(now, event)
     if not meter.impacts.is_empty() { meter.observe(now, event, scorecard.is_up) }

@@ -48,7 +48,7 @@ pub fn only_covered_heartbeats_change(
   proof_only(
     identical(stormy, calm)
       and (fate == usual
-        or is_in_burst(schedule.given, sender, receiver, schedule.now)
-        or is_across_partition(schedule.given, sender, receiver, schedule.now))
+        or is_in_burst(schedule.incidents, sender, receiver, schedule.now)
+        or is_across_partition(schedule.incidents, sender, receiver, schedule.now))
   )
 }
