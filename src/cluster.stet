@@ -1,9 +1,11 @@
 // Runs the nodes on the simulated network, jumping from one scheduled task to the next.
-import ./incidents { Freeze, Incident, IncidentId, Schedule, merge_pauses }
+import ./freezes { Freeze, merge_pauses }
+import ./incidents { Incident, IncidentId }
 import ./network { Fate, Link, Network }
 import ./node { Heartbeat, Node, NodeId }
 import ./outages { Plan }
 import ./peer { Verdict }
+import ./schedule { Schedule }
 import ./suspicion { Score, Tuning }
 import ./units { Millis, PositiveMillis }
 

@@ -1,7 +1,5 @@
-// What each incident covers, and that bursts and partitions reach nothing else.
-part of incidents
-
-spec fn is_during(period: Period, now: Int) -> Bool { 0 <= now - period.start < period.length }
+// What bursts and partitions cover, and that they reach nothing else.
+part of schedule
 
 spec fn is_in_burst(incidents: [Incident], sender: NodeId, receiver: NodeId, now: Int) -> Bool {
   any incident in incidents {
@@ -23,14 +21,6 @@ spec fn is_across_partition(
       and is_during(partition.period, now)
       and partition.nodes.has(sender) != partition.nodes.has(receiver)
   }
-}
-
-spec fn is_paused(pauses: [Pause], node: NodeId, now: Int) -> Bool {
-  pauses.any(pause => pause.node == node and is_during(pause.period, now))
-}
-
-spec fn is_frozen(freezes: [Freeze], node: NodeId, now: Int) -> Bool {
-  freezes.any(freeze => freeze.node == node and freeze.start <= now < freeze.end)
 }
 
 // The link is left just as it would be with no incidents, so the same holds of the next heartbeat.
