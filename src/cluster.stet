@@ -22,14 +22,20 @@ pub data Scenario {
   incidents: List<Incident> = [],  // in the order in which they're traced, reported and replayed
 }
 
+// What a node makes of a heartbeat that reaches it. One that counts comes with the patience that
+// the node then has with its sender.
+pub type Reception =
+  | missed  // The node is down.
+  | ignored(Verdict)
+  | counted(Verdict, patience: Int)
+
 pub type Event =
   | started(IncidentId)
   | ended(IncidentId)
   | crashed(NodeId)
   | restarted(NodeId, incarnation: Int)
   | sent(Heartbeat, receiver: NodeId, Fate)
-  | arrived(Heartbeat, receiver: NodeId, Verdict?)  // There's no verdict if the receiver is down.
-  | counted(Heartbeat, receiver: NodeId, patience: Int)  // the patience just after it
+  | arrived(Heartbeat, receiver: NodeId, Reception)
   | suspected(watcher: NodeId, about: NodeId, Score)
   | cleared(watcher: NodeId, about: NodeId)
   | forgot(watcher: NodeId, about: NodeId)
@@ -139,16 +145,13 @@ fn Cluster.new(scenario: Scenario, tuning: Tuning) -> Cluster {
 fn Cluster.start(edit self, id: NodeId) {
   @agenda.add(@now, :send(id, @hosts[id].node.last_sent.incarnation))
   for about in 0..@hosts.size {
-    if about != id { _ = @set_timer(id, about) }
+    if about != id { @set_timer(id, about) }
   }
 }
 
 // Earlier timers aren't canceled, since a check that comes before the deadline does nothing.
-// Returns that deadline.
-fn Cluster.set_timer(edit self, watcher: NodeId, about: NodeId) -> Int {
-  deadline = @hosts[watcher].node.deadline(about)
-  @agenda.add(deadline, :check(watcher, about))
-  deadline
+fn Cluster.set_timer(edit self, watcher: NodeId, about: NodeId) {
+  @agenda.add(@hosts[watcher].node.deadline(about), :check(watcher, about))
 }
 
 // It isn't canceled either, and does nothing if the suspicion ends or a pause puts it off.
@@ -182,7 +185,7 @@ fn Cluster.wake(edit self, id: NodeId) {
     if @hosts[id].node.peers[about].is_suspected() {
       @set_forget_timer(id, about)
     } else {
-      _ = @set_timer(id, about)
+      @set_timer(id, about)
     }
   }
 }
@@ -236,7 +239,7 @@ fn Cluster.send<E>(edit self, id: NodeId, incarnation: Int, emit: fn(Event) fail
 fn Cluster.deliver<E>(edit self, heartbeat: Heartbeat, receiver: NodeId, emit: fn(Event) fails E) {
   edit host = @hosts[receiver]
   if not host.is_up {
-    emit(:arrived(heartbeat, receiver, none))
+    emit(:arrived(heartbeat, receiver, :missed))
   } else if host.freeze is not none {
     host.waiting.push((heartbeat, @now))
   } else {
@@ -260,10 +263,14 @@ inline fn Cluster.hear<E>(
   edit host = @hosts[receiver]
   was_suspected = host.node.peers[heartbeat.sender].is_suspected()
   verdict = host.node.receive(heartbeat, @now, waited)
-  emit(:arrived(heartbeat, receiver, verdict))
-  if not verdict.counts { return }
-  deadline = @set_timer(receiver, heartbeat.sender)
-  emit(:counted(heartbeat, receiver, deadline - @now - 1))
+  if not verdict.counts {
+    emit(:arrived(heartbeat, receiver, :ignored(verdict)))
+    return
+  }
+
+  expected = host.node.expectation(heartbeat.sender)
+  emit(:arrived(heartbeat, receiver, :counted(verdict, expected.patience)))
+  @agenda.add(expected.deadline, :check(receiver, heartbeat.sender))
   if was_suspected { emit(:cleared(receiver, heartbeat.sender)) }
 }
 

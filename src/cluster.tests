@@ -21,9 +21,7 @@ fn events_of(scenario: Scenario, with_tuning: Tuning = tuning) -> List<(Millis, 
   events
 }
 
-fn is_message(event: Event) -> Bool {
-  event is :sent(_, _, _) | :arrived(_, _, _) | :counted(_, _, _)
-}
+fn is_message(event: Event) -> Bool { event is :sent(_, _, _) | :arrived(_, _, _) }
 
 fn changes_of(scenario: Scenario, with_tuning: Tuning = tuning) -> List<(Millis, Event)> {
   events_of(scenario, with_tuning).filter(((_, event)) => not is_message(event))
@@ -66,12 +64,17 @@ test "a seed repeats its run, and another seed doesn't" (seed: u32) {
 test "tuning changes nothing about the messages or the crashes" (seed: Int) {
   scenario = stormy(seed, :random(10_000, 3000))
   hasty = Tuning { ..tuning, threshold: 0.5, margin: 1, window: 2, forget_after: 500 }
-  expect events_of(scenario).filter(((_, event)) => not is_opinion(event))
-    == events_of(scenario, hasty).filter(((_, event)) => not is_opinion(event))
+  expect without_opinions(events_of(scenario)) == without_opinions(events_of(scenario, hasty))
 }
 
-fn is_opinion(event: Event) -> Bool {
-  event is :suspected(_, _, _) | :cleared(_, _) | :forgot(_, _) | :counted(_, _, _)
+// Every arrival stays, with its verdict, but not the patience that it led to.
+fn without_opinions(events: [(Millis, Event)]) -> List<(Millis, Event)> {
+  events.filter_map(((at, event)) => match event {
+    :suspected(_, _, _) | :cleared(_, _) | :forgot(_, _) => none
+    :arrived(heartbeat, receiver, :counted(verdict, _)) =>
+      (at, Event.arrived(heartbeat, receiver, :counted(verdict, 0)))
+    else => (at, event)
+  })
 }
 
 // Node 0 stays up, so it never gets a copy without having had the original.
@@ -182,7 +185,7 @@ fn learned_by(watcher: NodeId, setup: Setup, incidents: [Incident]) -> Learned {
   scenario = Scenario { ..setup.scenario(), incidents }
   var counted = List<(Heartbeat, Int)>()
   nodes = run(scenario, Tuning { ..setup.tuning(), forget_after: none }, (_, event) => {
-    if event is :counted(heartbeat, receiver, patience) and receiver == watcher {
+    if event is :arrived(heartbeat, receiver, :counted(_, patience)) and receiver == watcher {
       counted.push((heartbeat, patience))
     }
   })
@@ -254,7 +257,10 @@ test "a forgotten peer was suspected, and stays so until it's heard or its watch
       else => {}
     }
 
-    last_counted = if event is :counted(beat, watcher, _) { (watcher, beat.sender) } else { none }
+    last_counted = match event {
+      :arrived(heartbeat, watcher, :counted(_, _)) => (watcher, heartbeat.sender)
+      else => none
+    }
   })
 
   for watcher in nodes {

@@ -39,7 +39,8 @@ pub fn ImpactMeter.observe(edit self, now: Millis, event: Event, is_up: [Bool]) 
     :started(id) => @start(id)
     :ended(id) => @sent_by_end[id] = @last_sent
     :sent(heartbeat, _, _) => @last_sent[heartbeat.sender] = heartbeat.stamp
-    :counted(heartbeat, watcher, patience) => @end_trouble(heartbeat, watcher, patience)
+    :arrived(heartbeat, watcher, :counted(_, patience)) =>
+      @end_trouble(heartbeat, watcher, patience)
     :suspected(watcher, about, _) => if is_up[about] { @count_suspicion(watcher, about, now) }
     :crashed(_) | :restarted(_, _) | :arrived(_, _, _) | :cleared(_, _) | :forgot(_, _) => {}
   }

@@ -9,7 +9,8 @@ part proofs/node
 
 import ./gaps
 import ./peer {
-  Peer, Stamp, Verdict, has_same_history, is_after, is_forgotten_from, is_stale, is_woken_from,
+  Expectation, Peer, Stamp, Verdict, has_same_history, is_after, is_forgotten_from, is_stale,
+  is_woken_from,
 }
 import ./suspicion { Score, Tuning }
 import ./units { Millis }
@@ -117,6 +118,16 @@ pub fn Node.receive(edit self, heartbeat: Heartbeat, now: Millis, waited: Millis
   }
 
   @peers[heartbeat.sender].hear(heartbeat.stamp, now, waited)
+}
+
+pub fn Node.expectation(self, about: NodeId) -> Expectation {
+  require about < @peers.size
+
+  claim never panics
+  claim result.usual == @peers[about].estimate(@tuning)
+  claim result.patience == @patience(about) and result.deadline == @deadline(about)
+
+  @peers[about].expectation(@tuning)
 }
 
 pub fn Node.deadline(self, about: NodeId) -> Int {

@@ -89,6 +89,20 @@ pub fn Peer.score(self, tuning: Tuning, now: Millis) -> Score {
   suspicion.score(now - @silent_since, @estimate(tuning), tuning.margin)
 }
 
+// What a watcher expects of a peer. The three come together because each follows from the one
+// before, and the estimate is too slow to work out twice for a heartbeat.
+pub data Expectation {
+  usual: Estimate,
+  patience: Int,  // the longest silence whose score isn't above the threshold
+  deadline: Int,  // the first moment at which the silence is longer than that
+}
+
+pub fn Peer.expectation(self, tuning: Tuning) -> Expectation {
+  usual = @estimate(tuning)
+  patience = suspicion.patience(usual, tuning)
+  Expectation { usual, patience, deadline: @silent_since + patience + 1 }
+}
+
 // The first moment at which the score is above the threshold, if the silence lasts.
 pub fn Peer.deadline(self, tuning: Tuning) -> Int {
   claim result > @silent_since
@@ -98,7 +112,7 @@ pub fn Peer.deadline(self, tuning: Tuning) -> Int {
     }
   }
 
-  @silent_since + suspicion.patience(@estimate(tuning), tuning) + 1
+  @expectation(tuning).deadline
 }
 
 // Heartbeats are heard in the order in which they arrived.

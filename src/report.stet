@@ -4,7 +4,6 @@ import ./cluster { Scenario }
 import ./impact { Impact }
 import ./incidents { Incident }
 import ./scorecard { Results }
-import ./suspicion
 import ./trial { Traffic, Trial }
 import ./units { Millis, format_seconds, format_time }
 
@@ -95,15 +94,14 @@ pub fn links(trial: Trial) -> Text {
   for sender in 0..trial.nodes.size {
     for watcher in trial.nodes {
       if watcher.id == sender { continue }
-      watched = watcher.peers[sender]
-      usual = watched.estimate(trial.tuning)
+      expected = watcher.expectation(sender)
       rows.push([
         "{sender}",
         "{watcher.id}",
-        "{watched.window.gaps.size}",
-        format_seconds(usual.mean),
-        format_seconds(usual.deviation),
-        format_seconds(suspicion.patience(usual, trial.tuning)),
+        "{watcher.peers[sender].window.gaps.size}",
+        format_seconds(expected.usual.mean),
+        format_seconds(expected.usual.deviation),
+        format_seconds(expected.patience),
         "{trial.results.mistakes.by_link.get((watcher.id, sender)) else 0}",
       ])
     }

@@ -101,7 +101,7 @@ pub fn Scorecard.observe(edit self, now: Millis, event: Event) {
       @views[watcher][about].is_suspected = false
       @views[watcher][about].end_mistake(now, edit @results.mistakes)
     }
-    :started(_) | :ended(_) | :sent(_, _, _) | :arrived(_, _, _) | :counted(_, _, _) => {}
+    :started(_) | :ended(_) | :sent(_, _, _) | :arrived(_, _, _) => {}
     :forgot(_, _) => {}  // The suspicion goes on.
   }
 }

@@ -12,7 +12,6 @@ pub type Detail = changes | messages
 pub fn Detail.shows(self, event: Event) -> Bool {
   match event {
     :sent(_, _, _) | :arrived(_, _, _) => self is :messages
-    :counted(_, _, _) => false  // Its arrival has a line.
     :started(_)
       | :ended(_)
       | :crashed(_)
@@ -38,11 +37,10 @@ fn describe(event: Event, incidents: [Incident]) -> Text {
     :forgot(watcher, about) => "node {watcher} forgets {about}"
     :sent(heartbeat, receiver, fate) =>
       "node {heartbeat.sender} sends {stamp(heartbeat)} to {receiver}{describe_fate(fate)}"
-    :arrived(heartbeat, receiver, some(verdict)) =>
+    :arrived(heartbeat, receiver, :counted(verdict, _) | :ignored(verdict)) =>
       "node {receiver} gets {stamp(heartbeat)} from {heartbeat.sender}{describe_verdict(verdict)}"
-    :arrived(heartbeat, receiver, none) =>
+    :arrived(heartbeat, receiver, :missed) =>
       "node {receiver} is down, and misses {stamp(heartbeat)} from {heartbeat.sender}"
-    :counted(_, _, _) => panic("no trace shows it")
   }
 }
 

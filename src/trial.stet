@@ -22,7 +22,7 @@ fn Traffic.observe(edit self, event: Event) {
     @sent += 1
     if fate is :lost { @lost += 1 }
     if fate is :repeated(_, _) { @copied += 1 }
-  } else if event is :arrived(_, _, some(verdict)) {
+  } else if event is :arrived(_, _, :ignored(verdict)) {
     match verdict {
       :fresh | :restarted => {}
       :repeated => @repeated += 1
