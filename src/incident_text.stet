@@ -57,13 +57,23 @@ pub Pause is FromText {
   }
 }
 
-// With two dashes in front, it's the option that gives this incident.
-pub Incident is Shown {
-  fn text(self) -> Text {
-    match self {
-      :burst(burst) => "burst {burst}"
-      :partition(partition) => "partition {partition}"
-      :pause(pause) => "pause {pause}"
-    }
+// The option that gives this incident, without its dashes.
+pub fn Incident.option_name(self) -> Str {
+  match self {
+    :burst(_) => "burst"
+    :partition(_) => "partition"
+    :pause(_) => "pause"
   }
+}
+
+pub fn Incident.option_value(self) -> Text {
+  match self {
+    :burst(burst) => "{burst}"
+    :partition(partition) => "{partition}"
+    :pause(pause) => "{pause}"
+  }
+}
+
+pub Incident is Shown {
+  fn text(self) -> Text { "{@option_name()} {@option_value()}" }
 }

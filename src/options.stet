@@ -3,7 +3,7 @@ import cli
 import system
 import ./cluster { ClusterSize, Scenario }
 import ./gaps { GapCount }
-import ./incidents { Burst, Incident, Partition, Pause, Period }
+import ./incidents { Burst, Incident, Partition, Pause }
 import ./network { Conditions, Network, Override, Percent }
 import ./node { NodeId }
 import ./outages { Outage, Plan }
@@ -66,7 +66,7 @@ pub Options is cli.Cli {
 
 fn millis(span: Duration) -> Millis { to_millis(span) else panic("a span's type checks its range") }
 
-// Checks the options against each other.
+// Checks the options against each other. Of several mistakes, it reports the first that it checks.
 pub fn Options.problem(self) -> LogLine? {
   for link in @links {
     if @link_problem(link) is some(problem) { return "--link {link}: {problem}" }
@@ -78,29 +78,18 @@ pub fn Options.problem(self) -> LogLine? {
   }
 
   for crash in @crashes {
-    if crash.node >= @nodes { return "--crash {crash}: the nodes are 0 to {@nodes - 1}" }
-    if crash.start >= millis(@duration) { return "--crash {crash}: the run is over by then" }
+    if (@node_problem(crash.node) else @start_problem(crash.start)) is some(problem) {
+      return "--crash {crash}: {problem}"
+    }
   }
 
   if outages.find_overlap(@crashes) is some(crash) {
     return "--crash {crash}: that node is already down"
   }
 
-  for burst in @bursts {
-    if (@link_problem(burst.override) else @period_problem(burst.period)) is some(problem) {
-      return "--burst {burst}: {problem}"
-    }
-  }
-
-  for partition in @partitions {
-    if (@side_problem(partition.nodes) else @period_problem(partition.period)) is some(problem) {
-      return "--partition {partition}: {problem}"
-    }
-  }
-
-  for pause in @pauses {
-    if (@node_problem(pause.node) else @period_problem(pause.period)) is some(problem) {
-      return "--pause {pause}: {problem}"
+  for incident in @incidents() {
+    if @incident_problem(incident) is some(problem) {
+      return "--{incident.option_name()} {incident.option_value()}: {problem}"
     }
   }
 
@@ -115,6 +104,16 @@ fn Options.crash_count_problem(self) -> LogLine? {
   if @nodes * millis(@duration) <= max_random_crashes * (uptime + downtime) { return none }
   limit = system.unquoted_line(max_random_crashes.with_commas())
   "too many random crashes: --nodes * --duration / (--uptime + --downtime) must be at most {limit}"
+}
+
+fn Options.incident_problem(self, incident: Incident) -> LogLine? {
+  problem_with_nodes = match incident {
+    :burst(burst) => @link_problem(burst.override)
+    :partition(partition) => @side_problem(partition.nodes)
+    :pause(pause) => @node_problem(pause.node)
+  }
+
+  problem_with_nodes else @start_problem(incident.period().start)
 }
 
 fn Options.node_problem(self, id: NodeId) -> LogLine? {
@@ -143,8 +142,8 @@ fn Options.side_problem(self, side: [NodeId]) -> LogLine? {
   if listed.size == @nodes { "every node is listed, so nothing is cut" } else { none }
 }
 
-fn Options.period_problem(self, period: Period) -> LogLine? {
-  if period.start >= millis(@duration) { "the run is over by then" } else { none }
+fn Options.start_problem(self, start: Millis) -> LogLine? {
+  if start >= millis(@duration) { "the run is over by then" } else { none }
 }
 
 fn Options.plan(self) -> Plan {
