@@ -226,7 +226,7 @@ fn Cluster.send<E>(edit self, id: NodeId, incarnation: Int, emit: fn(Event) fail
     match fate {
       :lost => {}
       :delivered(delay) => @agenda.add(@now + delay, delivery)
-      :repeated(first, second) => {
+      :copied(first, second) => {
         @agenda.add(@now + first, delivery)
         @agenda.add(@now + second, delivery)
       }

@@ -20,7 +20,7 @@ test "the guess about a new peer fades with each real gap" {
   expect window_of(8, [3000]).estimate(one_second).mean == 1500
 }
 
-test "old gaps are forgotten, and a full window needs no guess however small it is" {
+test "a full window drops its oldest gap, and needs no guess however small it is" {
   expect window_of(2, [9000, 700, 700]).estimate(one_second) == Estimate { mean: 700, deviation: 0 }
 }
 

@@ -214,7 +214,7 @@ fn modeled_run(scenario: Scenario, tuning: Tuning) -> Modeled {
         _ if is_cut(scenario, sender, receiver, now) => []
         :lost => []
         :delivered(delay) => [delay]
-        :repeated(first, second) => [first, second]
+        :copied(first, second) => [first, second]
       }
 
       traffic.sent += 1

@@ -76,7 +76,7 @@ fn read_change(text: Str) -> Change? {
 fn read_percent(text: Str) -> Percent? { Percent.of(try Hundredths.read(text)) }
 
 // What becomes of a message. Each number is the time from sending to arrival.
-pub type Fate = lost | delivered(Size) | repeated(first: Size, second: Size)
+pub type Fate = lost | delivered(Size) | copied(first: Size, second: Size)
 
 fn Conditions.apply(edit self, change: Change) {
   match change {
@@ -123,12 +123,12 @@ pub fn Link.transmit(edit self, changes: [Change] = []) -> Fate {
 fn Link.draw(edit self) -> Fate {
   // All four are drawn whatever happens, so that one setting doesn't disturb the others' draws.
   is_lost = happens(edit @rng, @conditions.loss)
-  is_repeated = happens(edit @rng, @conditions.repeat)
+  is_copied = happens(edit @rng, @conditions.repeat)
   delay = @conditions.delay + @rng.between(0, @conditions.jitter)
   lag = @rng.between(0, @conditions.repeat_delay)
 
   if is_lost { return :lost }
-  if is_repeated { :repeated(delay, delay + lag) } else { :delivered(delay) }
+  if is_copied { :copied(delay, delay + lag) } else { :delivered(delay) }
 }
 
 fn happens(edit rng: random.Rng, chance: Percent) -> Bool { rng.below(10_000) < chance.units }

@@ -6,7 +6,7 @@ fn fates(network: Network, sender: NodeId = 0, receiver: NodeId = 1) -> List<Fat
 fn first_delay(fate: Fate) -> Size? {
   match fate {
     :lost => none
-    :delivered(delay) | :repeated(delay, _) => delay
+    :delivered(delay) | :copied(delay, _) => delay
   }
 }
 
@@ -18,15 +18,14 @@ test "a perfect link delivers everything once, and a dead one nothing" {
 test "losses and repeats come about as often as was asked" {
   seen = fates(Network { conditions: Conditions { loss: 20, repeat: 10 } })
   expect 1850 < seen.count(fate => fate is :lost) < 2150
-  expect 700 < seen.count(fate => fate is :repeated(_, _)) < 900
+  expect 700 < seen.count(fate => fate is :copied(_, _)) < 900
 }
 
 test "delays fill their range, and a copy never comes before its original" {
   conditions = Conditions { repeat: 100, delay: 20, jitter: 30, repeat_delay: 9 }
   seen = fates(Network { conditions })
   delays = seen.filter_map(first_delay)
-  lags =
-    seen.filter_map(fate => if fate is :repeated(first, second) { second - first } else { none })
+  lags = seen.filter_map(fate => if fate is :copied(first, second) { second - first } else { none })
   expect delays.min() == 20 and delays.max() == 50
   expect lags.size == seen.size and lags.min() == 0 and lags.max() == 9
 }

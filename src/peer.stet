@@ -33,9 +33,13 @@ fn judge(stamp: Stamp, newest: Stamp?) -> Verdict {
   if stamp.sequence == known.sequence { :repeated } else { :outdated }
 }
 
-// A suspicion is timed by its silence, of which `after` had passed when it began. So it stands
-// still while the watcher is paused. A peer that's forgotten is still suspected.
-pub type Standing = trusted | suspected(after: Millis) | forgotten
+// What a watcher thinks of a peer. A suspicion records how long the peer had been silent when it
+// began, in place of a start time. A silence stands still while the watcher is paused, so the
+// suspicion's age does too.
+pub type Standing =
+  | trusted
+  | suspected(silence_at_start: Millis)
+  | forgotten  // It's still suspected.
 
 pub type Peer {
   pub readonly newest: Stamp? = none,
@@ -173,8 +177,8 @@ pub fn Peer.check(edit self, tuning: Tuning, now: Millis) -> Bool {
 
 // When the peer is to be forgotten, if its suspicion lasts.
 pub fn Peer.forget_at(self, tuning: Tuning) -> Int? {
-  :suspected(after) = @standing else return none
-  @silent_since + after + try tuning.forget_after
+  :suspected(silence_at_start) = @standing else return none
+  @silent_since + silence_at_start + try tuning.forget_after
 }
 
 // Returns true if the peer is forgotten now. Its newest stamp is kept, or a stale heartbeat could

@@ -25,7 +25,7 @@ test "a burst outranks --link, from its start until just before its end, on its 
 test "where bursts overlap, the last given wins for each setting that it names" {
   bursts = [burst("all-all:delay=7ms,repeat=100@2ms+2ms"), burst("0-1:delay=5ms@1ms+2ms")]
   expect fates(bursts, 0, 1)[..5]
-    == [:delivered(1), :delivered(5), :repeated(5, 5), :repeated(7, 7), :delivered(1)]
+    == [:delivered(1), :delivered(5), :copied(5, 5), :copied(7, 7), :delivered(1)]
 }
 
 test "a partition loses what's sent across it either way, whatever a burst says" {

@@ -52,7 +52,7 @@ fn describe_fate(fate: Fate) -> Str {
   match fate {
     :lost => ", which is lost"
     :delivered(_) => ""
-    :repeated(_, _) => ", which is copied"
+    :copied(_, _) => ", which is copied"
   }
 }
 

@@ -7,6 +7,7 @@ import ./suspicion { Tuning }
 import ./units { Millis }
 
 pub data Traffic {
+  // The heartbeats that were sent, and those that the network lost or copied.
   sent: Int = 0,
   lost: Int = 0,
   copied: Int = 0,
@@ -21,7 +22,7 @@ fn Traffic.observe(edit self, event: Event) {
   if event is :sent(_, _, fate) {
     @sent += 1
     if fate is :lost { @lost += 1 }
-    if fate is :repeated(_, _) { @copied += 1 }
+    if fate is :copied(_, _) { @copied += 1 }
   } else if event is :arrived(_, _, :ignored(verdict)) {
     match verdict {
       :fresh | :restarted => {}

@@ -1,4 +1,6 @@
-// How long a node waits for a peer, in terms of the gaps that it has seen from that peer.
+// What follows from a node's rules: first how its patience with a peer depends on that peer's gaps,
+// then what its own pauses do to its deadlines, gaps and forgettings, and last how a forgotten peer
+// returns.
 part of node
 
 // The longest silence that the node puts up with.
