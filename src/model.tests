@@ -6,9 +6,53 @@ import ./cluster { Scenario }
 import ./drawn { Setup }
 import ./impact { Impact }
 import ./incidents { Incident, Period }
-import ./network { Change }
+import ./network { Change, Link }
+import ./outages { Outage }
 import ./suspicion { Tuning }
 import ./trial { Traffic }
+
+test "the suspicions, forgettings, traffic and each incident's impact are what the model says" (
+  setup: Setup,
+) {
+  var opinions = List<Opinion>(), forgettings = List<Forgetting>()
+  real = trial.run(setup.scenario(), setup.tuning(), (at, event) => {
+    match event {
+      :suspected(watcher, about, _) =>
+        opinions.push(Opinion { at, watcher, about, is_suspected: true })
+      :cleared(watcher, about) => opinions.push(Opinion { at, watcher, about, is_suspected: false })
+      :forgot(watcher, about) => forgettings.push(Forgetting { at, watcher, about })
+      else => {}
+    }
+  })
+
+  model = modeled_run(setup.scenario(), setup.tuning())
+  expect opinions.sorted() == model.opinions
+  expect forgettings.sorted() == model.forgettings
+  expect real.forgettings == model.forgettings.size
+  expect real.traffic == model.traffic
+  expect real.impacts == model.scenario.incidents.map(incident => model.impact_of(incident))
+}
+
+fn modeled_run(scenario: Scenario, tuning: Tuning) -> Model {
+  var model = Model(scenario, tuning)
+  for now in 0..scenario.duration {
+    model.restart(now)
+    model.crash(now)
+    model.send(now)
+    model.deliver(now)
+    model.judge(now)
+    model.forget(now)
+  }
+
+  model
+}
+
+// A watcher starts or stops suspecting a peer.
+data Opinion { at: Int, watcher: Int, about: Int, is_suspected: Bool }
+data Forgetting { at: Int, watcher: Int, about: Int }
+
+Opinion is Ordered
+Forgetting is Ordered
 
 // It's heard later than it's due if it has to wait.
 data Message {
@@ -29,21 +73,159 @@ data Process {
   next_send: Int = 0,
 }
 
-// When a watcher started or stopped suspecting a peer: (time, watcher, peer, is suspected).
-type Opinion = (Int, Int, Int, Bool)
-
-// What happened on one link. Each heartbeat that counted has the patience just after it.
-data LinkRecord { counted: List<(Message, Int)> = [], false_suspicions: List<Int> = [] }
-
-// (time, watcher, peer)
-type Forgetting = (Int, Int, Int)
-
-data Modeled {
-  opinions: List<Opinion>,
-  forgettings: List<Forgetting>,
-  traffic: Traffic,
-  impacts: List<Impact>,
+// What has happened between one watcher and one peer.
+data Watch {
+  log: List<Message> = [],    // every heartbeat that counted
+  patiences: List<Int> = [],  // just after each of those
+  false_suspicions: List<Int> = [],
+  suspected_since: Int? = none,
+  last_forgotten: Int? = none,
 }
+
+type Model {
+  scenario: Scenario,
+  tuning: Tuning,
+  outages: List<Outage>,
+  paused: List<List<Bool>>,  // by node, and then millisecond
+  processes: List<Process>,
+  links: Map<(Int, Int), Link> = Map(),     // by sender, and then receiver
+  watches: Map<(Int, Int), Watch> = Map(),  // by watcher, and then peer
+  messages: List<Message> = [],             // those that have yet to be heard
+  opinions: List<Opinion> = [],
+  forgettings: List<Forgetting> = [],
+  traffic: Traffic = Traffic {},
+}
+
+fn Model.new(scenario: Scenario, tuning: Tuning) -> Model {
+  var model = Model {
+    scenario,
+    tuning,
+    outages: scenario.plan.outages(scenario.seed, scenario.size, scenario.duration),
+    paused: List.filled_by(scenario.size, node => {
+      List.filled_by(scenario.duration, now => is_paused(scenario, node, now))
+    }),
+    processes: List.filled(scenario.size, Process {}),
+  }
+
+  for a in 0..scenario.size {
+    for b in 0..scenario.size {
+      if a == b { continue }
+      model.links[(a, b)] = scenario.network.link(scenario.seed, a, b)
+      model.watches[(a, b)] = Watch {}
+    }
+  }
+
+  model
+}
+
+// The steps of each millisecond, in their order.
+
+fn Model.restart(edit self, now: Int) {
+  for outage in @outages {
+    if outage.downtime is some(downtime) and outage.start + downtime == now {
+      edit process = @processes[outage.node]
+      process = Process { incarnation: process.incarnation + 1, started: now, next_send: now }
+      for (watcher, _), edit watch in @watches {
+        if watcher == outage.node { watch.suspected_since = none }
+      }
+    }
+  }
+}
+
+fn Model.crash(edit self, now: Int) {
+  for outage in @outages {
+    if outage.start != now { continue }
+    @processes[outage.node].is_up = false
+    @messages.retain(message => message.receiver != outage.node or message.due >= now)
+  }
+}
+
+fn Model.send(edit self, now: Int) {
+  for sender in 0..@scenario.size {
+    edit process = @processes[sender]
+    if not process.is_up or @paused[sender][now] or now < process.next_send { continue }
+    process.sequence += 1
+    process.next_send = now + @tuning.interval
+    for receiver in 0..@scenario.size {
+      if receiver != sender { @transmit(sender, receiver, now) }
+    }
+  }
+}
+
+fn Model.transmit(edit self, sender: Int, receiver: Int, now: Int) {
+  edit link = @links.get((sender, receiver)) else panic("every two nodes have a link")
+  delays: List<Int> = match link.transmit(burst_settings(@scenario, sender, receiver, now)) {
+    _ if is_cut(@scenario, sender, receiver, now) => []
+    :lost => []
+    :delivered(delay) => [delay]
+    :copied(first, second) => [first, second]
+  }
+
+  @traffic.sent += 1
+  if delays.size == 0 { @traffic.lost += 1 }
+  if delays.size == 2 { @traffic.copied += 1 }
+  for delay in delays {
+    @messages.push(Message {
+      sent: now,
+      due: now + delay,
+      heard: now + delay,
+      sender,
+      receiver,
+      incarnation: @processes[sender].incarnation,
+      sequence: @processes[sender].sequence,
+    })
+  }
+}
+
+fn Model.deliver(edit self, now: Int) {
+  for edit message in @messages {
+    is_waiting = @processes[message.receiver].is_up and @paused[message.receiver][now]
+    if message.heard == now and is_waiting { message.heard += 1 }
+  }
+
+  arrivals = @messages.filter(message => message.heard == now).sorted_by(message => message.due)
+  @messages.retain(message => message.heard > now)
+  for message in arrivals {
+    if @processes[message.receiver].is_up { @hear(message) }
+  }
+}
+
+fn Model.hear(edit self, message: Message) {
+  edit watch = @watches.get((message.receiver, message.sender)) else panic("all watch each other")
+  if is_news(message, watch.log) {
+    watch.log.push(message)
+    watch.patiences.push(watch.patience(@processes[message.receiver].started, @tuning))
+  } else {
+    count_ignored(edit @traffic, message, watch.log)
+  }
+}
+
+fn Model.judge(edit self, now: Int) {
+  for (watcher, about), edit watch in @watches {
+    if not @processes[watcher].is_up or @paused[watcher][now] { continue }
+    is_suspected = watch.is_suspicious(@processes[watcher].started, @paused[watcher], now, @tuning)
+    if is_suspected == (watch.suspected_since is not none) { continue }
+    @opinions.push(Opinion { at: now, watcher, about, is_suspected })
+    watch.suspected_since = if is_suspected { now } else { none }
+    if is_suspected and @processes[about].is_up { watch.false_suspicions.push(now) }
+  }
+}
+
+// A suspicion has lasted just long enough in only one of the milliseconds in which its watcher is
+// running.
+fn Model.forget(edit self, now: Int) {
+  for (watcher, about), edit watch in @watches {
+    if not @processes[watcher].is_up or @paused[watcher][now] { continue }
+    start = watch.suspected_since else continue
+    if @tuning.forget_after == time_awake(@paused[watcher], start, now) {
+      @forgettings.push(Forgetting { at: now, watcher, about })
+      watch.last_forgotten = now
+    }
+  }
+}
+
+// What a watcher makes of its log. `started` is when the watcher last started or restarted, and
+// `paused` says whether it's paused in each millisecond.
 
 fn is_news(message: Message, log: [Message]) -> Bool {
   not log.any(known => {
@@ -64,15 +246,22 @@ fn count_ignored(edit traffic: Traffic, message: Message, log: [Message]) {
   }
 }
 
-// `started` is when the watcher started, or started over with this peer.
-fn mean_and_deviation(log: [Message], started: Int, tuning: Tuning) -> (Int, Int) {
-  heard = log.filter(message => message.due >= started)
+fn Watch.was_forgotten_since(self, time: Int) -> Bool { @last_forgotten is some(at) and at >= time }
+
+fn Watch.gaps(self, started: Int) -> List<Int> {
+  kept = @log.filter(message => message.due >= started and not @was_forgotten_since(message.due))
   var gaps = List<Int>()
-  for at in 1..heard.size {
-    (first, second) = (heard[at - 1], heard[at])
+  for at in 1..kept.size {
+    (first, second) = (kept[at - 1], kept[at])
     if second.incarnation == first.incarnation { gaps.push(second.due - first.due) }
   }
 
+  gaps
+}
+
+data Usual { mean: Int, deviation: Int }
+
+fn usual_gap(gaps: [Int], tuning: Tuning) -> Usual {
   // A guessed gap is 0 or two intervals, at even odds. To keep them whole, every gap goes in twice.
   var samples = gaps.last_items(tuning.window).flat_map(gap => [gap] + [gap])
   while samples.size < 2 * min(tuning.warm_up, tuning.window) {
@@ -85,33 +274,32 @@ fn mean_and_deviation(log: [Message], started: Int, tuning: Tuning) -> (Int, Int
   var deviation = 0
   while (deviation + 1) * (deviation + 1) * n * n * n <= scatter { deviation += 1 }
 
-  (total / n, deviation)
+  Usual { mean: total / n, deviation }
 }
 
-fn is_too_long(silence: Int, usual: (Int, Int), tuning: Tuning) -> Bool {
-  (mean, deviation) = usual
-  100 * (silence - mean) > tuning.threshold.units * (deviation + tuning.margin)
+fn is_too_long(silence: Int, usual: Usual, tuning: Tuning) -> Bool {
+  100 * (silence - usual.mean) > tuning.threshold.units * (usual.deviation + tuning.margin)
 }
 
-// `paused` says whether the watcher is paused in each millisecond.
-fn is_suspicious(log: [Message], started: Int, paused: [Bool], now: Int, tuning: Tuning) -> Bool {
-  since = max(log.last()?.heard else 0, started)
-  silence = paused[since..now].count(is_paused => not is_paused)
-  is_too_long(silence, mean_and_deviation(log, started, tuning), tuning)
+fn time_awake(paused: [Bool], start: Int, now: Int) -> Int {
+  paused[start..now].count(is_asleep => not is_asleep)
 }
 
-fn patience_of(log: [Message], started: Int, tuning: Tuning) -> Int {
-  usual = mean_and_deviation(log, started, tuning)
+fn Watch.is_suspicious(self, started: Int, paused: [Bool], now: Int, tuning: Tuning) -> Bool {
+  silent_since = max(@log.last()?.heard else 0, started)
+  silence = time_awake(paused, silent_since, now)
+  @was_forgotten_since(silent_since)
+    or is_too_long(silence, usual_gap(@gaps(started), tuning), tuning)
+}
+
+fn Watch.patience(self, started: Int, tuning: Tuning) -> Int {
+  usual = usual_gap(@gaps(started), tuning)
   var silence = 0
   while not is_too_long(silence + 1, usual, tuning) { silence += 1 }
   silence
 }
 
-// Whether a suspicion that began at `start` has lasted just long enough, without the watcher's
-// pauses. That's so in only one of the milliseconds in which the watcher is running.
-fn is_time_to_forget(start: Int, paused: [Bool], now: Int, tuning: Tuning) -> Bool {
-  tuning.forget_after == paused[start..now].count(is_paused => not is_paused)
-}
+// What the incidents cover, and what came of them.
 
 fn is_during(period: Period, now: Int) -> Bool { 0 <= now - period.start < period.length }
 
@@ -121,26 +309,6 @@ fn is_link_of(incident: Incident, sender: Int, receiver: Int) -> Bool {
       == (sender, receiver)
     :partition(partition) => partition.nodes.count(id => id == sender or id == receiver) == 1
     :pause(pause) => pause.node == sender
-  }
-}
-
-fn impact_of(incident: Incident, records: Map<(Int, Int), LinkRecord>) -> Impact {
-  Period { start, length } = incident.period()
-  var waits = List<Int>(), patiences = List<Int>()
-  for (watcher, about), record in records {
-    if not is_link_of(incident, about, watcher) { continue }
-    relief = record.counted.first_where(((message, _)) => message.sent >= start + length)
-    if relief is some((_, patience)) { patiences.push(patience) }
-    for at in record.false_suspicions {
-      if start <= at < (relief?.0.heard else Int.max_value()) { waits.push(at - start) }
-    }
-  }
-
-  Impact {
-    incident,
-    suspicions: waits.size,
-    first_after: waits.min(),
-    patience_left: patiences.max(),
   }
 }
 
@@ -163,140 +331,32 @@ fn is_cut(scenario: Scenario, sender: Int, receiver: Int, now: Int) -> Bool {
   scenario.incidents.any(each => each is :partition(_) and covers(each, sender, receiver, now))
 }
 
-fn modeled_run(scenario: Scenario, tuning: Tuning) -> Modeled {
-  outages = scenario.plan.outages(scenario.seed, scenario.size, scenario.duration)
-  var links = Map<(Int, Int), network.Link>()
-  var logs = Map<(Int, Int), List<Message>>(), suspected = Set<(Int, Int)>()
-  for a in 0..scenario.size {
-    for b in 0..scenario.size {
-      if a == b { continue }
-      links[(a, b)] = scenario.network.link(scenario.seed, a, b)
-      logs[(a, b)] = []
-    }
-  }
-
-  paused = List.filled_by(scenario.size, node => List.filled_by(scenario.duration, now => {
-    scenario.incidents.any(incident => {
-      incident is :pause(pause) and pause.node == node and is_during(pause.period, now)
-    })
-  }))
-
-  var processes = List.filled(scenario.size, Process {})
-  var messages = List<Message>(), opinions = List<Opinion>(), traffic = Traffic {}
-  var records = Map<(Int, Int), LinkRecord>(), forgettings = List<Forgetting>()
-  for now in 0..scenario.duration {
-    for outage in outages {
-      edit process = processes[outage.node]
-      if outage.downtime is some(downtime) and outage.start + downtime == now {
-        process = Process { incarnation: process.incarnation + 1, started: now, next_send: now }
-        suspected.retain(((watcher, _)) => watcher != outage.node)
-      }
-    }
-
-    for outage in outages {
-      if outage.start != now { continue }
-      processes[outage.node].is_up = false
-      messages.retain(message => message.receiver != outage.node or message.due >= now)
-    }
-
-    var senders = Set<Int>()
-    for node, edit process in processes {
-      if not process.is_up or paused[node][now] or now < process.next_send { continue }
-      process.sequence += 1
-      process.next_send = now + tuning.interval
-      _ = senders.add(node)
-    }
-
-    for (sender, receiver), edit link in links {
-      process = processes[sender]
-      if not senders.has(sender) { continue }
-      delays: List<Int> = match link.transmit(burst_settings(scenario, sender, receiver, now)) {
-        _ if is_cut(scenario, sender, receiver, now) => []
-        :lost => []
-        :delivered(delay) => [delay]
-        :copied(first, second) => [first, second]
-      }
-
-      traffic.sent += 1
-      if delays.size == 0 { traffic.lost += 1 }
-      if delays.size == 2 { traffic.copied += 1 }
-      for delay in delays {
-        messages.push(Message {
-          sent: now,
-          due: now + delay,
-          heard: now + delay,
-          sender,
-          receiver,
-          incarnation: process.incarnation,
-          sequence: process.sequence,
-        })
-      }
-    }
-
-    for edit message in messages {
-      is_waiting = processes[message.receiver].is_up and paused[message.receiver][now]
-      if message.heard == now and is_waiting { message.heard += 1 }
-    }
-
-    arrivals = messages.filter(message => message.heard == now).sorted_by(message => message.due)
-    for (watcher, about), edit log in logs {
-      if not processes[watcher].is_up or paused[watcher][now] { continue }
-      forgot = forgettings.last_where(((_, by, whom)) => (by, whom) == (watcher, about))
-      started = max(processes[watcher].started, forgot.map(((at, _, _)) => at + 1) else 0)
-      edit record = records.get_or_insert((watcher, about), LinkRecord {})
-      for message in arrivals {
-        if (message.receiver, message.sender) != (watcher, about) { continue }
-        if is_news(message, log) {
-          log.push(message)
-          record.counted.push((message, patience_of(log, started, tuning)))
-        } else {
-          count_ignored(edit traffic, message, log)
-        }
-      }
-
-      is_still_forgotten = started > max(processes[watcher].started, log.last()?.heard else 0)
-      is_suspected = is_still_forgotten or is_suspicious(log, started, paused[watcher], now, tuning)
-      if is_suspected == suspected.has((watcher, about)) { continue }
-      opinions.push((now, watcher, about, is_suspected))
-      if is_suspected {
-        _ = suspected.add((watcher, about))
-        if processes[about].is_up { record.false_suspicions.push(now) }
-      } else {
-        _ = suspected.swap_remove((watcher, about))
-      }
-    }
-
-    for (watcher, about), _ in logs {
-      if not processes[watcher].is_up or paused[watcher][now] { continue }
-      if not suspected.has((watcher, about)) { continue }
-      latest = opinions.last_where(((_, by, whom, _)) => (by, whom) == (watcher, about))
-      (start, _, _, _) = latest else panic("each suspicion has a start")
-      if is_time_to_forget(start, paused[watcher], now, tuning) {
-        forgettings.push((now, watcher, about))
-      }
-    }
-
-    messages.retain(message => message.heard > now)
-  }
-
-  impacts = scenario.incidents.map(incident => impact_of(incident, records))
-  Modeled { opinions, forgettings, traffic, impacts }
+fn is_paused(scenario: Scenario, node: Int, now: Int) -> Bool {
+  scenario.incidents.any(incident => {
+    incident is :pause(pause) and pause.node == node and is_during(pause.period, now)
+  })
 }
 
-test "the suspicions, the traffic and the impact of each incident are what the model says" (
-  setup: Setup,
-) {
-  var opinions = List<Opinion>(), forgettings = List<Forgetting>()
-  real = trial.run(setup.scenario(), setup.tuning(), (at, event) => {
-    if event is :suspected(watcher, about, _) { opinions.push((at, watcher, about, true)) }
-    if event is :cleared(watcher, about) { opinions.push((at, watcher, about, false)) }
-    if event is :forgot(watcher, about) { forgettings.push((at, watcher, about)) }
-  })
+fn Model.impact_of(self, incident: Incident) -> Impact {
+  Period { start, length } = incident.period()
+  var waits = List<Int>(), patiences = List<Int>()
+  for (watcher, about), watch in @watches {
+    if not is_link_of(incident, about, watcher) { continue }
+    var trouble_ends = Int.max_value()
+    if watch.log.find_where(message => message.sent >= start + length) is some(relief) {
+      trouble_ends = watch.log[relief].heard
+      patiences.push(watch.patiences[relief])
+    }
 
-  modeled = modeled_run(setup.scenario(), setup.tuning())
-  expect opinions.sorted() == modeled.opinions
-  expect forgettings.sorted() == modeled.forgettings
-  expect real.forgettings == modeled.forgettings.size
-  expect real.traffic == modeled.traffic
-  expect real.impacts == modeled.impacts
+    for at in watch.false_suspicions {
+      if start <= at < trouble_ends { waits.push(at - start) }
+    }
+  }
+
+  Impact {
+    incident,
+    suspicions: waits.size,
+    first_after: waits.min(),
+    patience_left: patiences.max(),
+  }
 }
