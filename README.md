@@ -1,11 +1,16 @@
 # heartbeat
 
-Simulates a cluster whose nodes judge from heartbeats whether their peers have crashed, on a network
-that loses, delays and repeats messages. It reports how quickly crashes were noticed and how often
-healthy nodes were suspected, so that you can tune the detector. Build it with
-`stet release -o out/heartbeat`.
+This program helps you tune a failure detector before you rely on it. It simulates a cluster whose
+nodes send each other regular heartbeats, over a network that loses, delays and repeats messages,
+while nodes crash and restart. A node suspects a peer that has been silent for unusually long. The
+report says how quickly crashes were noticed and how often healthy nodes were suspected, so you can
+choose a threshold that balances the two.
 
-Compare three thresholds on the same run, in which node 2's heartbeats are erratic:
+## Running it
+
+Build the program with `stet release -o out/heartbeat`. This command then compares three thresholds
+on one simulated hour, in which node 2's heartbeats are erratic. In all of these examples, `...`
+stands for output that's left out.
 
     $ out/heartbeat --threshold 2 --threshold 4 --threshold 8 --link 2-all:loss=25,jitter=800ms
     5 nodes for 1h0m0s, with 29 crashes
@@ -31,18 +36,69 @@ Compare three thresholds on the same run, in which node 2's heartbeats are errat
 
     replay with: --nodes 5 --duration 1h0m0s --seed 1 ...
 
-Follow one crash and restart, and see what each node learned of its links:
+A threshold of 2 notices a crash in 1.7s on average, but suspects healthy nodes 2,200 times. A
+threshold of 8 takes 4.8s, and makes that mistake only 4 times.
+
+The report's last line has the arguments that replay the run exactly, and `--help` lists every
+setting. To follow one crash and restart, and see what each node learned of its peers, run this:
 
     $ out/heartbeat --nodes 3 --duration 2m --crash 1@60s+15s --trace changes --show-links
+    events at threshold 8.00
+       60.000s  node 1 crashes
+       63.117s  node 2 suspects 1, with a score of 8.01
+       63.219s  node 0 suspects 1, with a score of 8.01
+       75.000s  node 1 restarts as incarnation 2
+       75.057s  node 0 stops suspecting 1
+       75.059s  node 2 stops suspecting 1
+    ...
 
-`--help` lists every setting. The report's last line has the arguments that replay the run exactly.
-The detector's settings never change what the network does, so two tunings with one seed face the
-same losses, delays and crashes.
+## How a node judges its peers
+
+Every node is a *watcher* of every other, and a *link* carries heartbeats one way, from a peer to
+its watcher. Each node sends a heartbeat once each `--interval`. The heartbeat has a sequence number
+and an *incarnation*, which rises each time that the node restarts.
+
+A heartbeat *counts* only if its incarnation and sequence number are later than all that the watcher
+has heard from that peer. Any other is *stale*, and is ignored. So a copy does count if its original
+came while the watcher was down, and nothing later has been heard.
+
+A *gap* is the time between the arrivals of two heartbeats that count, one after the other. The
+watcher keeps each peer's most recent gaps in a *window*, which holds 100 unless you set `--window`.
+When a peer restarts, its watchers keep its gaps, and the time that it was down adds none.
+
+The watcher scores a peer's current silence against the gaps in that window:
+
+    score = (silence - mean gap) / (standard deviation of the gaps + margin)
+
+The score is 0 until the silence outlasts the mean gap, and the peer is suspected once its score is
+above the threshold. The `--margin` keeps a very steady peer from being suspected the moment that
+it's late. The longest silence that a watcher puts up with is its *patience* with that peer. An
+erratic link earns more patience than a steady one, though a window of one or two gaps may be too
+small to tell them apart.
+
+A new peer has too few gaps to go by, so it starts with a *warm-up*. Until `--warm-up` gaps are
+known, each missing one is guessed to have a mean and a deviation of one interval. By default, a
+peer that was never heard gets 10.6s of patience, and that falls to 2.6s as a perfect link proves
+itself.
+
+## Reading the report
+
+- "Delivered twice" counts every heartbeat that the network copies, even if its receiver is down or
+  the run is over before both arrive.
+- A crash is judged once for each other node that was up. It was noticed, or already suspected, or
+  the node was back first, or the watcher crashed or the run ended first. Only the first kind is
+  timed, so read the times together with the other three counts.
+- "Healthy nodes suspected" counts the *false suspicions*, which are those that start while the peer
+  is up. Their rate and their share of time are per link, over the time that both ends were up.
+- A node that comes back is still suspected until it's heard. That's counted apart, once for each
+  watcher, since most of it is the wait for a first heartbeat. Add the two shares to get all the
+  time in which live nodes were suspected.
 
 ## Incidents
 
-Three options put the cluster through trouble, from START until just before START+LENGTH. Each can
-be repeated, even thousands of times, and NOTES.md has their exact rules.
+Three options put the cluster through trouble. Each ends in `@START+LENGTH`, and lasts from START
+until just before START+LENGTH. You can repeat them, even thousands of times, and NOTES.md has their
+finer rules.
 
 - `--burst 2-all:loss=40,jitter=2s@5m+1m` changes some links for a while, as `--link` does.
 - `--partition 0,1@10m+30s` loses every heartbeat that's sent between those nodes and the rest.
@@ -50,9 +106,19 @@ be repeated, even thousands of times, and NOTES.md has their exact rules.
   that time against its peers, though they hold it against the node. It times gaps by when the
   network delivered each heartbeat, so the pause doesn't change what it learns of a link.
 
+An incident's links are those that the burst covers, that the partition cuts, or that lead from the
+paused node. Each is *troubled* from START until its watcher counts a heartbeat that was sent at or
+after that incident's end. The report has three rows for each incident:
+
+- "Suspected in" counts the false suspicions that began on its troubled links. They're in the totals
+  too, and one may count under several incidents.
+- "First after" is the time from START to the first of them.
+- "Patience left" is the greatest patience that a link had just after the heartbeat that ended its
+  trouble.
+
 A partition leaves one long gap on each link that it cut, so those links are slow to give up on a
-peer until that gap leaves the window. Here a crash takes 3.7s to notice at worst, but 26.6s if it
-comes 20s after a partition has ended:
+peer until that gap leaves the window. Here the slowest watcher notices a crash in 3.7s, but takes
+26.6s if the crash comes 20s after a partition has ended:
 
     $ out/heartbeat --nodes 4 --duration 2m --crash 3@70s
     ...
@@ -73,12 +139,13 @@ comes 20s after a partition has ended:
     suspected in partition 0,1@30s+20s         8
       first after                         1.989s
       patience left                      34.534s
+    ...
 
 ## Forgetting
 
 With `--forget-after TIME`, a node that has suspected a peer for TIME without a break forgets it.
-The link's gaps go and its warm-up begins again. The peer stays suspected until it's heard, and that
-silence isn't a gap. So the partition above no longer slows the detection of the crash:
+The link's gaps go and its warm-up begins again. The peer stays suspected until a heartbeat counts,
+and that silence isn't a gap. So the partition above no longer slows the detection of the crash:
 
     $ out/heartbeat --nodes 4 --duration 2m --crash 3@70s --partition 0,1@30s+20s --forget-after 10s
     ...
@@ -92,35 +159,52 @@ silence isn't a gap. So the partition above no longer slows the detection of the
     suspected in partition 0,1@30s+20s         8
       first after                         1.989s
       patience left                      10.600s
+    ...
 
 The 11 are the partition's 8 links, and the crashed node's 3 watchers. TIME runs from the start of
 the suspicion, and leaves out the watcher's own pauses. These suspicions last about 17s, so
 `--forget-after 20s` would leave the long gaps in place. A node still knows which of a forgotten
 peer's heartbeats are stale.
 
-## The score
+Forgetting has costs:
 
-    score = (silence - mean gap) / (standard deviation of the gaps + margin)
+- A short TIME takes away the patience that a lossy link has earned. `--nodes 2 --no-crashes
+  --threshold 3 --link 1-0:loss=80` has 34 false suspicions, but 72 with `--forget-after 5s`, and
+  152 with `1s`.
+- A second crash is noticed later, because a forgotten peer comes back in its warm-up. With `--nodes
+  2 --loss 0 --repeat 0 --jitter 0s --duration 2m --crash 1@30s+20s --crash 1@51s`, it takes 1.6s,
+  but 9.6s with `--forget-after 10s`.
+- A series of growing partitions can escape it, since each long gap puts off the next suspicion, and
+  so the next forgetting. On that same network, partitions of 11s, 25s and 45s can leave 70s of
+  patience, with nobody forgotten under `--forget-after 10s`.
 
-The score is 0 until the silence outlasts the mean gap, and a peer is suspected once its score is
-above the threshold. Each node keeps the last `--window` gaps for each peer. The longest silence
-that it puts up with is its *patience* with that peer.
+## Cautions
 
-**Little history.** Until `--warm-up` gaps are known, each missing one counts as a gap with a mean
-and a deviation of one interval. By default, a peer that was never heard gets 10.6s, and that falls
-to 2.6s as a perfect link proves itself.
+**A crash just as a heartbeat is due is the best case.** Every node starts sending at time 0, so a
+crash at a round time stops a heartbeat, and the silence is already about an interval long. The
+crash above that takes 3.7s to notice at worst takes 4.7s with `--crash 3@70.001s`.
 
-**Stale heartbeats.** A heartbeat counts only if its incarnation and sequence number are later than
-all that the receiver has heard from that peer. So a copy does count if its original came while the
-receiver was down, and nothing later has been heard. A peer's restart keeps the link's gaps and adds
-none.
+**Runs that differ in `--interval` don't face the same losses,** because a link loses its third
+heartbeat, say, whenever that one is sent. Two runs with one seed do face the same losses, delays
+and crashes if they differ only in `--threshold`, `--margin`, `--window`, `--warm-up` or
+`--forget-after`.
 
-**A limit: a dead peer's downtime can get into a gap.** Such a copy, or a slow heartbeat, counts
-even if its sender has died since, because no receiver can tell it from a live peer's late one.
-Nothing in the report marks it. Here node 0 is down from 10s to 20s, and node 1 dies at 20s:
+**The time to notice a crash includes the watcher's own pause.** A watcher that's paused for a
+minute can take a minute longer, and the report doesn't say why.
+
+**A crash counts as noticed even if a late heartbeat withdraws the suspicion.** So the watcher may
+have gone back to trusting a dead node. `--trace changes` shows when that happens.
+
+**A dead peer's downtime can get into a gap.** A slow heartbeat, or a copy of one that the watcher
+missed, counts even if its sender has died since, because no watcher can tell it from a live peer's
+late one. Nothing in the report marks it. Here node 0 is down from 10s to 20s, and node 1 dies at
+20s:
 
     $ out/heartbeat --nodes 2 --loss 0 --jitter 0s --repeat 100 --duration 1m \
         --crash 0@10s+10s --crash 1@20s
+    ...
+      longest time                      24.881s
+    ...
 
 Copies of two heartbeats that node 0 missed arrive at 22.6s and 28.3s. The crash takes 24.9s to
 notice, against 10.6s with `--repeat 0`: the silence starts 8.3s later, and the gap between the
@@ -128,29 +212,10 @@ copies adds 6s of patience. That gap stays in the window like any other, even if
 Such a heartbeat can arrive up to the link's delay, jitter and repeat delay, added together, after
 the crash. `--trace messages` shows it.
 
-## Reading the report
-
-- "Delivered twice" counts every heartbeat that the network copies, even if its receiver is down or
-  the run is over before both arrive.
-- A crash is judged once for each other node that was up. It was noticed, or already suspected, or
-  the node was back first, or the watcher crashed or the run ended first. Only the first kind is
-  timed, so read the times together with the other three counts.
-- A healthy node is suspected if the suspicion starts while it's up. Its rate and its share of time
-  are per one-way link, over the time that both ends were up.
-- A node that comes back is still suspected until it's heard. That's counted apart, once for each
-  watcher, since most of it is the wait for a first heartbeat. Add the two shares to get all the
-  time in which live nodes were suspected.
-- An incident's links are those that the burst covers, that the partition cuts, or that lead from
-  the paused node. Each is *troubled* from START until its watcher counts a heartbeat that was sent
-  at or after the incident's end. "Suspected in" counts the false suspicions that began on troubled
-  links, which are in the totals too and may count under several incidents. "First after" is the
-  time from START to the first of them. "Patience left" is the greatest patience that a link had
-  just after the heartbeat that ended its trouble.
-
 ## Memory
 
 Every node watches every other, so memory grows with the square of the cluster's size. It also grows
-with the patience, and as the windows fill. With the default settings:
+with the patience, and as the windows fill. These figures are for the default settings:
 
 | Nodes | To start | Later |
 |-|-|-|
@@ -158,6 +223,8 @@ with the patience, and as the windows fill. With the default settings:
 | 1,000 | 340 MB | 1.3 GB by 15s |
 | 2,000 | 1.3 GB | |
 | 10,000, the most allowed | about 33 GB (extrapolated, not run) | |
+
+Several thresholds take more memory. With 1,000 nodes for 3s, four take about twice as much as one.
 
 A burst on every link of 1,000 nodes adds about 70 MB, and a pause about 90 bytes for each heartbeat
 that waits. `--forget-after` adds about 70 bytes for each suspicion that began in the last TIME, and
@@ -173,101 +240,90 @@ each peer until its patience is up. `--nodes 20 --duration 1000s --interval 40s 
 
 ## What's proved
 
-These are proved of each part on its own. That the simulator calls each part at the right time, and
+The proofs cover each part on its own. That the simulator calls each part at the right time, and
 prints what it answers, is only tested.
 
-**Each node**, for any settings and any history:
+A node's rules are proved for any settings and any history:
 
-- A heartbeat changes nothing in a node that has already heard it, a later one or a newer
-  incarnation, even if that node has restarted or forgotten the peer since. Any other heartbeat ends
-  the silence and the suspicion, even if it's a copy or its sender has died, and leaves the other
-  peers alone.
-- The time from the arrival of one heartbeat that counts to that of the next is recorded as a gap,
-  and nothing else is. It's left out only if they're of different incarnations, or if the watcher
-  restarted or forgot the peer between them.
-- A node that starts or restarts has no gaps and no suspicions, and counts each silence from then.
-- A node wakes with each silence as long as it was when the pause began, or at 0 if it restarted
-  since, and with the same incarnation, gaps and suspicions. So a pause puts each deadline off by
-  exactly its length.
-- A node that hears a heartbeat late, on waking, is left with the same gaps as one that had the same
-  history and heard it as it arrived.
-- A peer's estimate is the mean and standard deviation of its most recent gaps, along with the
-  guesses during the warm-up. Its score is the formula, on that estimate and that peer's silence,
-  and never falls as the silence grows.
-- Patience depends only on the settings and that peer's gaps. Gaps with no smaller mean and no
-  smaller variance, guesses included, earn at least as much. They earn more if their deviation is
-  larger in whole milliseconds and the threshold is 1 or higher. That an erratic link gives such
-  gaps is only tested, and with a window of one or two it may not.
-- Patience is at least the shortest recent gap, or during the warm-up the interval if that's
-  shorter. It's at most `L + threshold * (L + margin)`, where L is the longest recent gap or the
-  interval, whichever is longer. With no gaps it's exactly that, rounded down to a millisecond.
-- A peer's deadline is the first moment at which its score is above the threshold. A check starts a
-  suspicion exactly if the deadline has come and there isn't one already, reports that score, and
-  changes nothing else. Sending a heartbeat changes nothing about any peer.
-- With `--forget-after TIME`, and only with it, a peer is due to be forgotten TIME after its
-  suspicion starts. A pause of the watcher puts that off by exactly its length. A node that's asked
-  forgets the peer exactly if it's due and still suspected, and once at most for each suspicion.
-- Forgetting drops all of that peer's gaps, neither starts nor ends a suspicion, and leaves the
-  other peers alone. The silence in which it happens never becomes a gap.
-- None of a node's calls panics, if it's made as described under "What's checked as it runs".
-  Running out of memory isn't covered.
+- **A stale heartbeat changes nothing,** even after the watcher restarts or forgets the peer. Any
+  other heartbeat ends the silence and the suspicion, and affects no other peer.
+- **The gaps are the real times between heartbeats that count.** None is recorded across a restart
+  at either end or a forgetting, and no other is left out. A node that restarts has no gaps and no
+  suspicions.
+- **The score follows the formula,** and never falls as a silence grows. A node that checks a peer
+  starts to suspect it if the score is above the threshold, and never otherwise.
+- **Patience comes from a peer's own gaps.** With the same settings, gaps that are as long on
+  average and vary at least as much never earn less. They earn more if their deviation is at least a
+  millisecond larger and the threshold is 1 or higher. That an erratic link gives such gaps is only
+  tested.
+- **Patience has limits.** It's never less than the shortest gap in the window, or during the
+  warm-up the interval if that's shorter. It's never more than `L + threshold * (L + margin)`, where
+  L is the longest gap in the window or the interval, whichever is longer. A peer with no gaps gets
+  just that much, rounded down to a millisecond.
+- **A node doesn't hold its own pause against a peer.** Its silences stand still, so a suspicion or
+  a forgetting that was coming is put off by exactly the pause's length. A heartbeat that's heard on
+  waking leaves the same gaps as if it had been heard when it arrived.
+- **Forgetting does only what's described above.** It needs `--forget-after`, falls due when a
+  suspicion has lasted for TIME, and happens at most once for each suspicion. It drops that peer's
+  gaps, and neither starts nor ends a suspicion.
+- **A node never panics,** so long as the simulator uses it correctly. Running out of memory isn't
+  covered.
 
-**The scorecard**, for the events that it's given, and for calls that return:
+These are proved of the simulation and its report, unless the program panics first:
 
-- A crash adds one outcome for each node that's still up. No other event adds an outcome or loses
-  one, and the end of the run settles those that are open. Nodes that crash in the same millisecond
-  don't count for each other, but that's only tested, as is which outcome each crash gets.
-- A suspicion is counted as false, under its own link, exactly if its peer is up when it starts.
-
-**Incidents**, for calls that return:
-
-- A heartbeat that's sent across a partition is lost, whatever a burst says. One that no burst or
-  partition covers has the fate that it would have without them. What a burst does to the heartbeats
-  that it covers is only tested.
-- Only the bursts and partitions in effect are consulted for a heartbeat.
-- Bursts and partitions don't disturb a link's later random draws. A pause can, since its node sends
-  fewer heartbeats.
-- The times set aside for freezing a node cover just the moments that its pauses do. That pauses
-  which overlap or touch freeze it as one, with no waking between them, is only tested.
-
-**A run** reads no clock, file or outside randomness.
+- **Every crash is accounted for.** It gets one outcome for each node that was still up. Which
+  outcome it gets is only tested, and so is the rule that nodes which crash together don't count for
+  each other.
+- **A suspicion is called false exactly if its peer was up** when it began, and it's counted under
+  the right link.
+- **A partition loses every heartbeat that's sent across it,** whatever a burst says.
+- **Bursts and partitions change only the heartbeats that they cover.** Every other is lost, delayed
+  or copied just as it would be without them. A pause can change those, since its node sends fewer
+  heartbeats. What a burst does to the heartbeats that it covers is only tested.
+- **The times set aside for freezing a node are just those that its pauses cover.** That pauses
+  which overlap or touch freeze it as one is only tested.
+- **A run reads no clock, file or outside randomness.**
 
 ## What's checked as it runs
 
-The program panics if the simulator breaks one of these. That it never does is only tested.
-
-- A node is only asked about another node of its cluster, at a time no earlier than the start of
-  that peer's silence, and its incarnation and sequence number stay within 64 bits.
-- A node is never given a heartbeat that arrived before the run, or the gap that it's timing, began.
-- Only a node that's up crashes.
-- No heartbeat is sent at an earlier time than the one before it.
-- A node wakes only after it was paused, and no earlier than the start of any of its silences.
+The program panics, and gives no report, if the simulator misuses one of its parts. It checks that a
+node is only asked about its peers, that heartbeats are sent and heard in order of time, that only a
+node that's up crashes, that only a paused node wakes, and that incarnations and sequence numbers
+fit in 64 bits. That these checks never fail is only tested. So is the absence of other panics,
+outside a node's rules.
 
 ## What's only tested
 
-- That the simulator delivers each message and makes each check on time, and the counts of
-  heartbeats. Small drawn runs, some with crashes and restarts in the same millisecond, are compared
-  with a separate model that steps through every millisecond (src/model.tests).
-- That a paused node sends, hears and checks nothing, that it's woken on time and told when each
-  waiting heartbeat arrived, that a crash drops those, and each incident's three rows. The drawn
-  runs have incidents that overlap, touch and tie with crashes, and the model covers those too.
-- That over a whole run without `--forget-after`, a watcher that hears all that waited learns the
-  gaps that it would without its pauses. Drawn runs are made both ways.
-- That the simulator has a node forget on time, last in its millisecond and never while it's paused
-  or down, and the count of peers forgotten. The model covers those too.
-- That incidents leave the random crashes alone, and that saved runs print what they used to.
-- That thousands of incidents, one after another, don't make a run much slower (test/recurring.sh).
-- Each crash's outcome and time to notice, the length of false suspicions, those that outlast a
-  restart, and the healthy time. On the same kind of runs, they're worked out again from the plan of
-  crashes (src/hindsight.tests).
-- The network's rates, the random crashes, the report's means, percentiles and rates, the traces,
-  `--show-links`, a large partition's label, the command line and its limit on random crashes, and
-  that the replay line repeats its run.
-- That nothing outside a node's rules panics.
+The tests draw many small, stormy runs, in which crashes, restarts and incidents often overlap or
+fall in the same millisecond.
+
+- **The simulator does everything on time.** Each run is compared with a separate, slow model that
+  steps through every millisecond (src/model.tests). They have to agree on every suspicion and
+  forgetting, the counts of heartbeats and each incident's rows. That covers what a paused node
+  does, and what it loses if it crashes.
+- **The report's counts and times are right.** Each crash's outcome and time to notice, and the time
+  in which live nodes were suspected, are worked out again from the plan of crashes
+  (src/hindsight.tests).
+- **Incidents have no side effects on crashes or on a paused node's gaps.** Runs are made with and
+  without them. The random crashes stay the same. So do a paused watcher's gaps, if it gets to hear
+  all that waited and there's no `--forget-after`.
+
+Other tests cover the network's rates, the random crashes, the report's averages and layout, the
+traces, `--show-links` and the command line with its limits. They also check that the replay line
+repeats its run, that saved runs print what they used to, and that thousands of incidents, one after
+another, don't make a run much slower.
 
 ## The code
 
-In src/, the rules that a node follows are in `gaps`, `suspicion`, `peer` and `node`. The simulation
-is `network`, `outages`, `incidents` and `cluster`, and `scorecard`, `impact` and `trial` measure
-it. The rest is the command. src/proofs/ has the rules about patience, forgetting and incidents,
-and the lemmas that they rest on.
+The source is in src/, and NOTES.md has the rules that a change has to keep.
+
+- A node's rules are in `gaps`, `suspicion`, `peer` and `node`.
+- `cluster` runs the nodes on the `network`, and crashes them as `outages` plans.
+- `incidents` says what an incident is, and `incident_text` reads and writes one. `schedule` applies
+  the bursts and partitions, and `freezes` merges the pauses.
+- `scorecard`, `impact` and `trial` measure a run, and the rest is the command.
+
+Most claims are beside their code, and src/proofs/ has those that span several calls, with their
+lemmas. A module's tests are beside it too. Those of the whole command are in src/end_to_end/, with
+the outputs that they expect in test/saved/, and the scripts in test/ try the built program. To
+check a change, run `stet prove --thorough` and then `stet test --thorough --scripts`.
