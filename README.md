@@ -184,10 +184,10 @@ Forgetting has costs:
 crash at a round time stops a heartbeat, and the silence is already about an interval long. The
 crash above that takes 3.7s to notice at worst takes 4.7s with `--crash 3@70.001s`.
 
-**Runs that differ in `--interval` don't face the same losses,** because a link loses its third
-heartbeat, say, whenever that one is sent. Two runs with one seed do face the same losses, delays
-and crashes if they differ only in `--threshold`, `--margin`, `--window`, `--warm-up` or
-`--forget-after`.
+**Runs that differ in `--interval` don't face the same losses,** because the seed decides which of a
+link's heartbeats are lost, and the interval changes when those are sent. Two runs with one seed do
+face the same losses, delays and crashes if they differ only in `--threshold`, `--margin`,
+`--window`, `--warm-up` or `--forget-after`.
 
 **The time to notice a crash includes the watcher's own pause.** A watcher that's paused for a
 minute can take a minute longer, and the report doesn't say why.
